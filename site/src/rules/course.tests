@@ -1,0 +1,28 @@
+fn branches(beside: Beside) -> Rank { Rank { main: Slab { y: -3300, lane: :near }, beside } }
+
+test "a gap is a share of the height of the domino before it" {
+  course = Course([Rank { spacing: 40, main: Slab { height: 9000 } }, Rank { spacing: 60 }])
+  expect course.dominoes.map(domino => domino.x) == [0, 4100, 10_800]
+}
+
+test "a branch leaves the fork, skips its rubble and meets the trunk again" {
+  far = Beside.slab(Slab { y: 3300, lane: :far })
+  wide = Slab { width: 5000, lane: :fork }
+  course = Course([
+    Rank { main: wide },
+    branches(far),
+    branches(:rubble(3300)),
+    branches(far),
+    Rank { main: wide },
+  ])
+  expect course.route == [0, 1, 3, 4, 6, 7]
+  expect course.ahead_of(1) == [2, 3]
+  expect course.ahead_of(2) == [5] and not carries(course.dominoes[2], course.dominoes[5])
+  expect course.dominoes[7].behind == [6, 5]
+  expect course.ahead_of(7).is_empty()
+}
+
+test "a rank that's far out of line is pulled back to where the wave can reach it" {
+  course = Course([Rank { main: Slab { y: 50_000 } }])
+  expect course.dominoes[1].y == 2900
+}
