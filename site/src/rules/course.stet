@@ -1,13 +1,13 @@
 // A course is built from a list of ranks, which say roughly what should stand where. Whatever they
 // ask for, the course that comes out keeps the two promises on its type.
-import ./domino { Domino, Height, Lane, Width, carries, gap, stride, thickness }
+import ./domino { Domino, Height, Lane, Offset, Width, carries, gap, stride, thickness }
 
 // The gap before a rank, as a percentage of the height of the domino that has to bridge it.
 pub type Spacing = Int where 40 <= it <= 64
 
 // A domino that hasn't been given its place along the row yet.
 pub data Slab {
-  y: Int = 0,
+  y: Offset = 0,
   height: Height = 7000,
   width: Width = 3400,
   lane: Lane = :trunk,
@@ -82,7 +82,7 @@ fn Course.add(edit self, rank: Rank, branch_end: Int?) -> Int? {
   new_end
 }
 
-fn Slab.placed(self, x: Int, y: Int, take behind: List<Int>) -> Domino {
+fn Slab.placed(self, x: Int, y: Offset, take behind: List<Int>) -> Domino {
   Domino { x, y, height: @height, width: @width, lane: @lane, behind, has_water: @has_water }
 }
 

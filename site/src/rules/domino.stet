@@ -6,6 +6,9 @@ pub const thickness = 1300
 // The widest opening that the runner can step over.
 pub const stride = 1100
 
+// How far something is from the middle of the course.
+pub type Offset = Int where -50_000 <= it <= 50_000
+
 pub type Height = Int where 6000 <= it <= 9600
 pub type Width = Int where 3000 <= it <= 5200
 
@@ -23,7 +26,7 @@ pub fn Lane.opposite(self) -> Lane? {
 pub data Domino {
   // This is the middle of the front bottom edge, on which it pivots.
   x: Int,
-  y: Int,
+  y: Offset,
   height: Height,
   width: Width,
   lane: Lane = :trunk,
