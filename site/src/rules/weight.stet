@@ -7,8 +7,8 @@ pub const ticks_per_second = 120
 // Where the runner's weight is, from hanging off the back of a domino to leaning out in front.
 pub type Weight = Int where -60 <= it <= 60
 
-// How far a domino turns in a tick.
-pub type Spin = Int where it >= 0
+// How far a domino turns in a tick. The drag of the sand keeps it below this limit.
+pub type Spin = Int where 0 <= it <= 20_000
 
 // A fall can be slowed to a creep, but never stopped or reversed.
 pub const creep = 200
@@ -17,9 +17,10 @@ pub const creep = 200
 pub fn next_spin(spin: Spin, tilt: Tilt, height: Height, weight: Weight) -> Spin {
   claim result >= creep
 
-  gravity = (times_sine(50, tilt) + 6) * 7500 / height
+  gravity = (times_sine(44, tilt) + 6) * 7500 / height
+  drag = spin / 100
   push = if weight >= 0 { weight } else { -(spin * -weight).ceil_div(1000) }
-  max(spin + gravity + push, creep)
+  max(spin + gravity - drag + push, creep)
 }
 
 pub proof fn further_forward_is_never_slower(
@@ -41,6 +42,6 @@ pub proof fn weight_always_tells(spin: Spin, tilt: Tilt, height: Height, weight:
   claim if weight < 0 { next_spin(spin, tilt, height, weight) < unridden }
 }
 
-expect next_spin(1000, 0, 7500, 0) == 1006
-expect next_spin(1000, 0, 7500, 60) == 1066
-expect next_spin(1000, 0, 7500, -60) == 946
+expect next_spin(1000, 0, 7500, 0) == 996
+expect next_spin(1000, 0, 7500, 60) == 1056
+expect next_spin(1000, 0, 7500, -60) == 936

@@ -1,0 +1,156 @@
+// The wave: every domino of a course as it stands, falls and sinks, one tick at a time.
+import ./angle { degree, right_angle, sweep }
+import ./contact { Body, Pose, clearance, touches, widest_veer }
+import ./course { Course }
+import ./domino { Domino }
+import ./weight { Spin, Weight, next_spin }
+
+// A fork can be steered until just before it could meet a branch.
+pub const last_steering_tilt = 22 * degree
+const veer_per_tick = 45
+
+const sinking_tilt = 64 * degree
+const sinking_per_tick = 16
+const buried_depth = 6000
+
+pub type Steer = Int where -1 <= it <= 1
+
+// The runner, as the dominoes feel it. A `steer` of 1 is toward the far side.
+pub data Load { index: Int, weight: Weight, steer: Steer = 0 }
+
+// How far one domino has got in its fall.
+pub data Piece { pose: Pose = Pose {}, spin: Spin = 0, sunk: Int = 0 }
+
+pub fn Piece.is_buried(self) -> Bool { @sunk >= buried_depth }
+
+pub type Wave {
+  pub readonly course: Course,
+  pub readonly pieces: List<Piece>,
+  // These are the dominoes that have begun to fall. It's a set, so none can be counted twice.
+  pub readonly toppled: Set<Int>,
+}
+  claim @pieces.size == @course.dominoes.size
+  claim every index in @toppled { 0 <= index < @pieces.size }
+  // A domino that hasn't been counted hasn't moved.
+  claim every index, piece in @pieces { @toppled.has(index) or piece == Piece {} }
+
+pub fn Wave.new(take course: Course) -> Wave {
+  claim result.toppled.size == 0
+
+  Wave { pieces: List.filled(course.dominoes.size, Piece {}), course, toppled: Set() }
+}
+
+pub fn Wave.body(self, index: Int) -> Body { body(@course, @pieces, index) }
+
+fn body(course: Course, pieces: [Piece], index: Int) -> Body {
+  Body { domino: course.dominoes[index], pose: pieces[index].pose }
+}
+
+// Whether a neighbor is touching this domino from behind.
+pub fn is_pushed(course: Course, pieces: [Piece], index: Int) -> Bool {
+  pushed = body(course, pieces, index)
+  pushed.domino.behind.any(before => touches(body(course, pieces, before), pushed))
+}
+
+pub fn is_tipped(index: Int, load: Load?) -> Bool {
+  load is some(runner) and runner.index == index and runner.weight > 0
+}
+
+pub fn Wave.advance(edit self, load: Load?) {
+  claim identical(@course, old @course)
+
+  // A domino falls when a neighbor pushes it or the runner tips it, and never otherwise.
+  claim every index in 0..@pieces.size {
+    @toppled.has(index)
+      == ((old @toppled).has(index) or is_pushed(@course, @pieces, index) or is_tipped(index, load))
+  }
+
+  // No domino ever rises again.
+  claim have_only_fallen(old @pieces, @pieces, old @toppled)
+
+  // The front of the wave moves first, to make room for those that lean on it.
+  for index in reverse 0..@pieces.size {
+    invariant have_only_fallen(old @pieces, @pieces, @toppled)
+
+    if @toppled.has(index) and not @pieces[index].is_buried() {
+      fall(@course, edit @pieces, @toppled, index, load)
+    }
+  }
+
+  for index in 0..@pieces.size {
+    invariant every at in @toppled { 0 <= at < @pieces.size }
+    invariant every at in 0..@pieces.size {
+      @toppled.has(at)
+        == ((old @toppled).has(at)
+          or (at < index and (is_pushed(@course, @pieces, at) or is_tipped(at, load))))
+    }
+
+    if not @toppled.has(index) and (is_pushed(@course, @pieces, index) or is_tipped(index, load)) {
+      @toppled.add(index)
+    }
+  }
+}
+
+// The pieces that had toppled have gone further down, if anywhere, and the others are untouched.
+spec fn have_only_fallen(before: [Piece], after: [Piece], toppled: Set<Int>) -> Bool {
+  after.size == before.size and every index, piece in before {
+    if toppled.has(index) {
+      after[index].pose.tilt >= piece.pose.tilt and after[index].sunk >= piece.sunk
+    } else {
+      after[index] == piece
+    }
+  }
+}
+
+fn fall(course: Course, edit pieces: [Piece], toppled: Set<Int>, index: Int, load: Load?) {
+  require toppled.has(index)
+  claim have_only_fallen(old pieces, pieces, toppled)
+
+  domino = course.dominoes[index]
+  tilt_before = pieces[index].pose.tilt
+  rider = if load is some(runner) and runner.index == index {
+    runner
+  } else {
+    Load { index, weight: 0 }
+  }
+
+  pieces[index].swing(domino, rider)
+
+  // If that took it into a neighbor, it backs off until it only rests there.
+  supports = supports_of(course, pieces, index)
+  leaning = body(course, pieces, index)
+  overlap = supports.map(next => -clearance(leaning, body(course, pieces, next))).max() else return
+  pieces[index].pose.tilt = max(leaning.pose.tilt - sweep(overlap, domino.height), tilt_before)
+  share_spin(edit pieces, toppled, index, supports)
+}
+
+// One tick of a fall, as if nothing were in the way.
+fn Piece.swing(edit self, domino: Domino, rider: Load) {
+  if domino.lane == :fork and @pose.tilt < last_steering_tilt {
+    @pose.veer = (@pose.veer + rider.steer * veer_per_tick).clamp(-widest_veer, widest_veer)
+  }
+
+  if @pose.tilt >= sinking_tilt { @sunk += sinking_per_tick }
+  @spin = next_spin(@spin, @pose.tilt, domino.height, rider.weight)
+  @pose.tilt = min(@pose.tilt + @spin, right_angle)
+}
+
+// The neighbors that a domino is leaning on.
+fn supports_of(course: Course, pieces: [Piece], index: Int) -> List<Int> {
+  leaning = body(course, pieces, index)
+  course.ahead_of(index)
+    .filter(next => not pieces[next].is_buried() and touches(leaning, body(course, pieces, next)))
+}
+
+// A domino shares its speed with the slower ones that it leans on. So a fork that meets both of its
+// branches gives each a weaker push than one that was steered.
+fn share_spin(edit pieces: [Piece], toppled: Set<Int>, index: Int, supports: [Int]) {
+  require toppled.has(index)
+  claim have_only_fallen(old pieces, pieces, toppled)
+
+  spin = pieces[index].spin
+  slower = supports.filter(next => toppled.has(next) and pieces[next].spin < spin)
+  shared = (spin + slower.sum(next => pieces[next].spin)) / (slower.size + 1)
+  pieces[index].spin = shared
+  for next in slower { pieces[next].spin = shared }
+}

@@ -1,0 +1,93 @@
+import ./course { Beside, Rank, Slab }
+import ./desert { Desert, Recipe }
+import ./weight { ticks_per_second }
+
+fn straight_row(length: Int) -> Wave { Wave(Course(List.filled(length - 1, Rank {}))) }
+
+// The fork is domino 1, and its far and near branches begin with 2 and 3.
+fn forked_row() -> Wave {
+  branches = Rank {
+    main: Slab { y: -3300, lane: :near },
+    beside: Beside.slab(Slab { y: 3300, lane: :far }),
+  }
+
+  Wave(Course([Rank { main: Slab { width: 5000, lane: :fork } }, branches]))
+}
+
+fn Wave.nudge(edit self) { @advance(Load { index: 0, weight: 1 }) }
+
+fn Wave.play(edit self, seconds: Int, load: Load? = none) {
+  for _ in 0..seconds * ticks_per_second { @advance(load) }
+}
+
+fn Wave.fallen(self) -> List<Bool> { List.filled_by(@pieces.size, index => @toppled.has(index)) }
+
+// How many ticks domino 2 takes to reach domino 3, with this weight on it.
+fn ticks_to_fall(weight: Weight) -> Int {
+  var wave = straight_row(6), ticks = 0
+  wave.nudge()
+  while wave.toppled.size < 3 { wave.advance(none) }
+
+  while wave.toppled.size < 4 {
+    wave.advance(Load { index: 2, weight })
+    ticks += 1
+  }
+
+  ticks
+}
+
+test "nothing falls by itself, or under weight that's level or behind" {
+  var wave = straight_row(3)
+  wave.play(2)
+  wave.play(2, Load { index: 0, weight: 0 })
+  wave.play(2, Load { index: 1, weight: -60, steer: 1 })
+  expect wave == straight_row(3)
+}
+
+test "weight topples the domino that it's on, and those after it, and they all sink" {
+  var wave = straight_row(4)
+  wave.play(15, Load { index: 1, weight: 15 })
+  expect wave.fallen() == [false, true, true, true] and wave.toppled.size == 3
+  expect wave.pieces.map(piece => piece.is_buried()) == [false, true, true, true]
+}
+
+test "leaning forward hurries a fall, and hanging back stalls it, by enough to matter" {
+  unridden = ticks_to_fall(0)
+  expect 4 * ticks_to_fall(60) < 3 * unridden
+  expect ticks_to_fall(-60) > 2 * unridden
+}
+
+test "a fork topples the branches that it's steered into" {
+  steer = each(-1, 0, 1)
+  var wave = forked_row()
+  wave.nudge()
+  wave.play(12, Load { index: 1, weight: 0, steer })
+  expect wave.fallen() == [true, true, steer >= 0, steer <= 0]
+}
+
+test "a domino never passes through the one that it leans on" {
+  var wave = straight_row(6)
+  wave.nudge()
+  for _ in 0..12 * ticks_per_second {
+    wave.advance(Load { index: 3, weight: -60 })
+    for index in 1..6 {
+      if wave.pieces[index].sunk == 0 {
+        expect clearance(wave.body(index - 1), wave.body(index)) > -50
+      }
+    }
+  }
+}
+
+test "one nudge takes the wave to the end, and spares just what's beyond a break" {
+  var wave = Wave(Desert(Recipe { seed: u32(each(0..12)), forks: 2, widest_spacing: 64 }).course)
+  wave.nudge()
+  wave.play(90)
+  for index, domino in wave.course.dominoes {
+    is_in_reach = domino.behind.any(
+      before => wave.toppled.has(before) and domino.x - wave.course.dominoes[before].x < 8000
+    )
+    expect wave.pieces[index].is_buried() == (index == 0 or is_in_reach)
+  }
+
+  expect wave.pieces[wave.course.last()].is_buried()
+}
