@@ -1,0 +1,73 @@
+import ./course { Beside, Course, Rank, Slab }
+
+const forward = Controls { pace: :forward }
+
+// The fork is domino 1. Its far branch is 2 and 4, and its near one is 3 and 5.
+fn forked_row() -> Wave {
+  branches = Rank {
+    main: Slab { y: -3300, lane: :near },
+    beside: Beside.slab(Slab { y: 3300, lane: :far }),
+  }
+
+  Wave(Course([Rank { main: Slab { width: 5000, lane: :fork } }, branches, branches]))
+}
+
+// Moves the runner while the dominoes stay as they are.
+fn Runner.hold(edit self, wave: Wave, controls: Controls, ticks: Int) {
+  for _ in 0..ticks { @advance(wave, controls) }
+}
+
+test "the runner stops at the edge of a standing domino, and wobbles until they ease off" {
+  wave = forked_row()
+  var runner = Runner {}
+  runner.hold(wave, forward, 111)
+  expect runner.feet(wave) == Point { x: 0, y: 0, z: 7000 }
+  expect runner.index == 0 and runner.wobble == 600 and runner.load()?.weight == 60
+  runner.hold(wave, Controls {}, 34)
+  expect runner.wobble == 0 and runner.load()?.weight == 15
+}
+
+test "hanging back takes the runner to the heel and no further" {
+  wave = forked_row()
+  var runner = Runner {}
+  expect runner.load()?.weight == 0
+  runner.hold(wave, Controls { pace: :back }, 200)
+  expect runner.feet(wave) == Point { x: -1300, y: 0, z: 7000 } and runner.load()?.weight == -60
+}
+
+test "where a fork meets both branches, the runner takes the side that they last leaned to" {
+  (steer, branch) = each((1, 2), (-1, 3))
+  var wave = forked_row(), runner = Runner { index: 1 }
+  runner.advance(wave, Controls { steer })
+  while runner.index == 1 {
+    runner.advance(wave, forward)
+    wave.advance(runner.load())
+  }
+
+  expect runner.index == branch
+}
+
+test "a leap goes straight across, and the runner weighs nothing on the way" {
+  wave = forked_row()
+  var runner = Runner { index: 5 }
+  runner.advance(wave, Controls { leap: true })
+  runner.hold(wave, Controls {}, 36)
+  expect runner.index == 4 and runner.load() is none
+  expect runner.feet(wave) == Point { x: 13_750, y: 0, z: 10_200 }
+  runner.hold(wave, Controls {}, 100)
+  expect runner.feet(wave) == Point { x: 13_750, y: 3300, z: 7000 }
+}
+
+test "there's nowhere to leap to from the trunk" {
+  var runner = Runner { index: each(0, 1) }
+  runner.advance(forked_row(), Controls { leap: true })
+  expect runner.flight is none
+}
+
+test "a leap that's asked for just before landing is made on landing" {
+  wave = forked_row()
+  var runner = Runner { index: 5, flight: Flight { jump: :step, from: point_on(wave, 3, 0) } }
+  runner.advance(wave, Controls { leap: true })
+  runner.hold(wave, Controls {}, 26)
+  expect runner.index == 4
+}
