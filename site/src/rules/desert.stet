@@ -2,16 +2,27 @@
 import math { pi }
 import random { Rng }
 import ./course { Beside, Course, Rank, Slab, Spacing }
+import ./devil { Devil, sweep_ticks }
 import ./domino { Height, Lane }
 
 pub type ForkCount = Int where 1 <= it <= 6
 
-pub data Recipe { seed: u32, forks: ForkCount, widest_spacing: Spacing = 60 }
+pub data Recipe {
+  seed: u32,
+  forks: ForkCount,
+  widest_spacing: Spacing = 60,
+  has_devils: Bool = false,
+}
 
 // A round thing on the sand.
 pub data Spot { x: Int, y: Int, radius: Int }
 
-pub data Desert { course: Course, rocks: List<Spot> = [], rubble: List<Spot> = [] }
+pub data Desert {
+  course: Course,
+  rocks: List<Spot> = [],
+  rubble: List<Spot> = [],
+  devils: List<Devil> = [],
+}
 
 const fork_width = 5000
 const branch_offset = 3300
@@ -32,7 +43,17 @@ pub fn Desert.new(recipe: Recipe) -> Desert {
   var desert = Desert { course: Course(plan.ranks) }
   for index, rank in plan.ranks { desert.scatter_stones(index, rank) }
 
+  if recipe.has_devils { desert.release_devils(edit plan.rng) }
   desert
+}
+
+// Each devil sweeps the trunk a little way past where two branches meet.
+fn Desert.release_devils(edit self, edit rng: Rng) {
+  for index, meeting in @course.dominoes {
+    if meeting.behind.size < 2 { continue }
+    swept = @course.dominoes[index + rng.between(4, 6)]
+    @devils.push(Devil { x: swept.x, y: swept.y, head_start: rng.below(sweep_ticks) })
+  }
 }
 
 // Puts a rock between the branches wherever there's room, and marks where a domino has crumbled.

@@ -1,0 +1,96 @@
+// One attempt at a desert, from the first domino to the oasis or the sand.
+import ./angle { degree }
+import ./desert { Desert }
+import ./devil { Devil }
+import ./footing { Point }
+import ./runner { Controls, Runner, can_leap, wobble_limit }
+import ./wave { Wave, is_pushed }
+
+// Water hangs just above a standing domino, so it's out of reach once that leans further than this.
+pub const last_water_tilt = 24 * degree
+
+// The last domino delivers the runner to the oasis when it leans this far.
+const arrival_tilt = 50 * degree
+
+// The sand has the runner once they're this deep in it.
+const quicksand_depth = 600
+
+pub type Fate = arrived | overbalanced | swallowed | blown_away
+
+// How things stood when the run ended. The wave rolls on afterward, but that doesn't count.
+pub data Ending { fate: Fate, tick: Int, place: Point, toppled: Int }
+
+pub type Run {
+  pub readonly wave: Wave,
+  pub readonly devils: List<Devil>,
+  pub readonly runner: Runner = Runner {},
+  pub readonly tick: Int = 0,
+  // The clock runs from the first domino's fall to the ending.
+  pub readonly race_ticks: Int = 0,
+  // These are the dominoes whose water has been collected.
+  pub readonly water: Set<Int> = Set(),
+  pub readonly ending: Ending? = none,
+}
+
+pub fn Run.new(desert: Desert) -> Run { Run { wave: Wave(desert.course), devils: desert.devils } }
+
+pub fn Run.advance(edit self, controls: Controls) {
+  // A domino starts to fall only if a neighbor pushes it, or the runner is standing on it.
+  claim every index in @wave.toppled {
+    (old @wave.toppled).has(index)
+      or is_pushed(@wave.course, @wave.pieces, index)
+      or (old @ending is none
+        and @runner.index == index
+        and @runner.flight is none
+        and controls.pace != :back)
+  }
+
+  // However they try, the runner can't get from one standing domino to the next in its row.
+  claim if not (old @wave.toppled).has(old @runner.index)
+      and not (old @wave.toppled).has(@runner.index) {
+    @runner.index == old @runner.index or can_leap(old @wave, old @runner.index, @runner.index)
+  }
+
+  // Once a run has ended, its result never changes.
+  claim if old @ending is not none {
+    @ending == old @ending and @race_ticks == old @race_ticks and identical(@water, old @water)
+  }
+
+  @tick += 1
+  if @ending is not none {
+    @wave.advance(none)
+    return
+  }
+
+  @runner.advance(@wave, controls)
+  @wave.advance(@runner.load())
+  if @has_begun() { @race_ticks += 1 }
+  if @is_at_water() { @water.add(@runner.index) }
+  if @fate() is some(fate) {
+    @ending = Ending { fate, tick: @tick, place: @feet(), toppled: @wave.toppled.size }
+  }
+}
+
+fn Run.is_at_water(self) -> Bool {
+  body = @wave.body(@runner.index)
+  body.domino.has_water and @runner.flight is none and body.pose.tilt <= last_water_tilt
+}
+
+fn Run.fate(self) -> Fate? {
+  feet = @feet()
+  is_on_foot = @runner.flight is none
+  is_on_last = is_on_foot and @runner.index == @wave.course.last()
+  if is_on_last and @wave.pieces[@runner.index].pose.tilt >= arrival_tilt { return :arrived }
+  if @devils.any(devil => devil.catches(feet, @tick)) { return :blown_away }
+  if @runner.wobble >= wobble_limit { return :overbalanced }
+  if is_on_foot and feet.z < -quicksand_depth { return :swallowed }
+  none
+}
+
+pub fn Run.has_begun(self) -> Bool { @wave.toppled.size > 0 }
+
+pub fn Run.feet(self) -> Point { @runner.feet(@wave) }
+
+pub fn Run.toppled(self) -> Int { @ending?.toppled else @wave.toppled.size }
+
+pub fn Run.water_in_all(self) -> Int { @wave.course.dominoes.count(domino => domino.has_water) }

@@ -1,0 +1,64 @@
+import ./course { Course, Rank, Slab }
+import ./weight { ticks_per_second }
+
+const forward = Controls { pace: :forward }
+
+// A straight row with water above domino 2.
+fn row(length: Int, take devils: List<Devil> = []) -> Run {
+  ranks = List.filled_by(length - 1, index => Rank { main: Slab { has_water: index == 1 } })
+  Run(Desert { course: Course(ranks), devils })
+}
+
+fn Run.hold(edit self, controls: Controls, seconds: Int) {
+  for _ in 0..seconds * ticks_per_second { @advance(controls) }
+}
+
+test "the clock waits for the first domino" {
+  var run = row(4)
+  run.hold(Controls {}, 5)
+  expect run.race_ticks == 0 and run.ending is none
+  run.hold(forward, 1)
+  expect run.race_ticks == 120
+}
+
+test "running along a short row collects its water and reaches the oasis" {
+  var run = row(4)
+  run.hold(forward, 10)
+  expect run.ending?.fate == :arrived and run.toppled() == 4
+  expect run.water.size == 1 and run.water_in_all() == 1
+}
+
+test "a runner who never eases off goes over an edge" {
+  var run = row(40)
+  run.hold(forward, 30)
+  expect run.ending?.fate == :overbalanced
+}
+
+test "a runner who's left behind sinks, and the rest of the wave isn't counted" {
+  var run = row(20)
+  run.advance(forward)
+  run.hold(Controls {}, 30)
+  expect run.ending?.fate == :swallowed and run.water.size == 0
+  expect run.toppled() < 8 and run.wave.toppled.size == 20
+}
+
+test "a runner who has dropped behind can climb back to the crest, but has missed the water" {
+  var run = row(12)
+  run.advance(forward)
+  while run.wave.toppled.size < 4 { run.advance(Controls {}) }
+
+  while not run.runner.is_leaning_out or run.runner.index + 1 < run.wave.toppled.size {
+    run.advance(forward)
+    expect run.ending is none
+  }
+
+  expect run.runner.index > 2 and run.water.size == 0
+}
+
+test "a dust devil blows the runner away, and leaves the dominoes standing" {
+  var run = row(3, devils: [Devil { x: 0, y: 0, head_start: 180 }])
+  run.hold(Controls {}, 1)
+  expect run.ending is none
+  run.hold(Controls {}, 5)
+  expect run.ending?.fate == :blown_away and run.wave.toppled.size == 0
+}
