@@ -1,0 +1,38 @@
+// A runner who knows the way. It plays behind the menu, and shows in the tests that deserts can be
+// crossed. It has the same controls as a player.
+import ./outlook { is_dead_end, is_on_course_for, next_devil, next_fork, sure_lane }
+import ./run { Run }
+import ./runner { Controls, Pace, wobble_limit }
+import ./wave { Steer }
+
+// What to do at a fork. The side branch has the water, and may be broken.
+pub type Tactic = steer_to_sure_branch | steer_to_side_branch | topple_both
+
+pub fn controls(run: Run, tactic: Tactic) -> Controls {
+  is_stalling = run.runner.flight is none and is_dead_end(run.wave, run.runner.index)
+  Controls { pace: pace(run), steer: steer(run, tactic), leap: is_stalling }
+}
+
+fn pace(run: Run) -> Pace {
+  if next_devil(run, 13_000) is some(devil) and is_on_course_for(run, devil) { return :back }
+
+  // The middle of a step is the cheapest time to get one's balance back.
+  is_resting = run.runner.flight is not none or run.runner.wobble > wobble_limit * 3 / 4
+  if is_resting { :still } else { :forward }
+}
+
+fn steer(run: Run, tactic: Tactic) -> Steer {
+  fork = next_fork(run) else return 0
+  toward_sure = if sure_lane(run.wave, fork) == :far { 1 } else { -1 }
+  match tactic {
+    :steer_to_sure_branch => toward_sure
+    :steer_to_side_branch => -toward_sure
+    // Leaning in the air chooses a branch without turning the fork.
+    :topple_both => if run.runner.flight is none { 0 } else { -toward_sure }
+  }
+}
+
+// Plays a run to its end, or for five minutes.
+pub fn play(edit run: Run, tactic: Tactic) {
+  while run.ending is none and run.tick < 36_000 { run.advance(controls(run, tactic)) }
+}

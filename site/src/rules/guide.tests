@@ -1,0 +1,62 @@
+import ./angle { right_angle }
+import ./desert { Desert, Recipe }
+import ./outlook { next_dead_end }
+
+fn played(recipe: Recipe, tactic: Tactic) -> Run {
+  var run = Run(Desert(recipe))
+  play(edit run, tactic)
+  run
+}
+
+test "deserts can be crossed whatever is done at their forks" {
+  recipe = Recipe { seed: u32(each(0..20)), forks: 3, widest_spacing: 64, has_devils: true }
+  expect played(recipe, each(Tactic.all)).ending?.fate == :arrived
+}
+
+// Steers into a broken branch, and rides its last domino until that lies flat.
+fn stalled(seed: u32) -> Run? {
+  var run = Run(Desert(Recipe { seed, forks: 1 }))
+  while run.ending is none {
+    index = run.runner.index
+    if not is_dead_end(run.wave, index) {
+      run.advance(controls(run, :steer_to_side_branch))
+    } else if run.wave.pieces[index].pose.tilt < right_angle {
+      run.advance(Controls { pace: if run.wave.toppled.has(index) { :still } else { :forward } })
+    } else {
+      return run
+    }
+  }
+
+  expect run.ending?.fate == :arrived
+  none
+}
+
+test "a stalled wave can be escaped by a leap, and by nothing else" {
+  var stalls = 0
+  for seed in 0..20 {
+    run = stalled(u32(seed)) else continue
+    stalls += 1
+    for pace in Pace.all {
+      var stayer = copy run
+      while stayer.ending is none { stayer.advance(Controls { pace }) }
+
+      expect stayer.ending?.fate == :swallowed and stayer.toppled() == run.toppled()
+    }
+
+    var leaper = copy run
+    play(edit leaper, :steer_to_side_branch)
+    expect leaper.ending?.fate == :arrived
+  }
+
+  expect stalls >= 10
+}
+
+test "a dead end is seen two dominoes before the runner gets to it" {
+  var run = Run(Desert(Recipe { seed: 0, forks: 3 }))
+  while next_dead_end(run) is none and run.ending is none {
+    run.advance(controls(run, :topple_both))
+  }
+
+  course = run.wave.course
+  expect next_dead_end(run) == course.ahead_of(course.ahead_of(run.runner.index)[0])[0]
+}

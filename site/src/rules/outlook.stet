@@ -1,0 +1,57 @@
+// What lies just ahead of the runner. The hints and the guide both go by this.
+import ./devil { Devil, radius }
+import ./domino { Lane, gap }
+import ./run { Run }
+import ./wave { Wave }
+
+// About how far a runner who's hurrying the wave goes in a tick.
+const hurrying_speed = 60
+
+// Whether the wave dies with this domino, because the next is out of its reach.
+pub fn is_dead_end(wave: Wave, index: Int) -> Bool {
+  domino = wave.course.dominoes[index]
+  wave.course.ahead_of(index).any(next => gap(domino, wave.course.dominoes[next]) >= domino.height)
+}
+
+// The fork that the runner is on, or is within two dominoes of.
+pub fn next_fork(run: Run) -> Int? {
+  next_where(run, index => run.wave.course.dominoes[index].lane == :fork)
+}
+
+// The dead end that the runner is on, or is within two dominoes of.
+pub fn next_dead_end(run: Run) -> Int? { next_where(run, index => is_dead_end(run.wave, index)) }
+
+fn next_where(run: Run, is_wanted: fn(Int) -> Bool) -> Int? {
+  var index = run.runner.index
+  for _ in 0..3 {
+    if is_wanted(index) { return index }
+    index = try run.wave.course.ahead_of(index).first()
+  }
+
+  none
+}
+
+// The branch of a fork that's sure to carry the wave.
+pub fn sure_lane(wave: Wave, fork: Int) -> Lane {
+  head = wave.course.route.first_where(index => index > fork) else panic("a fork ends the route")
+  wave.course.dominoes[head].lane
+}
+
+// The devil whose path the runner has yet to enter, if that's within `distance`.
+pub fn next_devil(run: Run, distance: Int) -> Devil? {
+  x = run.feet().x
+  run.devils.first_where(devil => radius <= devil.x - x < distance)
+}
+
+// Whether a runner who hurried from here would be in the devil's path as it passes.
+pub fn is_on_course_for(run: Run, devil: Devil) -> Bool {
+  distance = devil.x - run.feet().x
+  margin = 14 + distance / 400
+  enters = run.tick + (distance - radius) / hurrying_speed - margin
+  leaves = run.tick + (distance + radius) / hurrying_speed + margin
+  for tick in enters..=leaves by 4 {
+    if (devil.y_at(tick) - devil.y).abs() < radius { return true }
+  }
+
+  false
+}
