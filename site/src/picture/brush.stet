@@ -37,6 +37,19 @@ pub fn Brush.fill(self, corners: [Pixel], style: Str) {
   @pen.fill()
 }
 
+pub fn Brush.stroke(self, lines: [List<Pixel>], width: F64, style: Str) {
+  @pen.begin_path()
+  for line in lines {
+    for index, point in line {
+      if index == 0 { @pen.move_to(point.x, point.y) } else { @pen.line_to(point.x, point.y) }
+    }
+  }
+
+  @pen.line_width = width
+  @pen.stroke_style = style
+  @pen.stroke()
+}
+
 pub fn Brush.projected(self, points: [Vector]) -> List<Pixel> {
   points.map(point => @camera.project(point))
 }

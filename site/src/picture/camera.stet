@@ -17,8 +17,8 @@ pub fn Vector.on_ground(self) -> Vector { Vector { ..self, z: 0.0 } }
 // A place on the screen, with how many pixels a meter covers there.
 pub data Pixel { x: F64, y: F64, scale: F64 = 1.0 }
 
-const distance = 30.0
-const eye_height = 17.0
+const distance = 35.0
+const eye_height = 21.0
 const nearest_depth = 4.0
 
 // The camera looks level, so that standing dominoes are upright on the screen.
@@ -36,15 +36,15 @@ pub type Camera {
 // A narrow screen looks more nearly along the row, so that it shows as much of what's coming.
 pub fn Camera.new(focus: Vector, width: F64, height: F64) -> Camera {
   narrowness = ((1.5 - width / height) / 1.0).clamp(0.0, 1.0)
-  yaw = (33.0 + 19.0 * narrowness).to_radians()
+  yaw = (29.0 + 23.0 * narrowness).to_radians()
   forward = Vector { x: yaw.sin(), y: yaw.cos() }
   Camera {
     width,
     height,
-    horizon: height * (0.27 + 0.05 * narrowness),
+    horizon: height * (0.25 + 0.05 * narrowness),
     focus,
-    center: width * (0.36 - 0.04 * narrowness),
-    focal_length: min(height * 0.95, width * 1.35),
+    center: width * (0.4 - 0.08 * narrowness),
+    focal_length: min(height * 0.95, width * 1.6),
     eye: (focus.on_ground() - forward * distance).raised(eye_height),
     forward,
   }
@@ -73,7 +73,7 @@ test "the focus is at the same place on the screen wherever it is, and the row r
   focus = Vector { x: each(0.0, 250.0), y: -4.0 }
   camera = Camera(focus, 1500.0, 1000.0)
   foot = camera.project(focus)
-  expect foot.x.is_near(540.0, 0.01) and foot.y.is_near(808.33, 0.01)
+  expect foot.x.is_near(600.0, 0.01) and foot.y.is_near(820.0, 0.01)
   ahead = camera.project(focus + Vector { x: 20.0 })
   expect ahead.x > foot.x and camera.horizon < ahead.y < foot.y and ahead.scale < foot.scale
   expect not camera.sees(focus - Vector { x: 60.0 }, 10.0)

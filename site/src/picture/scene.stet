@@ -4,14 +4,16 @@ import ../rules/desert { Desert }
 import ../rules/run { Run }
 import ./brush { Brush }
 import ./light { rgb }
+import ./sand
+import ./sky
 import ./solid
 import ./tiles { Tile }
 
 pub fn draw(brush: Brush, desert: Desert, run: Run) {
   brush.pen.line_join = :round
   brush.pen.line_cap = :round
-  brush.pen.fill_style = rgb(brush.hour.sand).css()
-  brush.pen.fill_rect(0, 0, brush.camera.width, brush.camera.height)
+  sky.draw(brush)
+  sand.draw(brush)
 
   in_view = tiles_in_view(brush, run)
   brush.pen.begin_path()
