@@ -18,7 +18,7 @@ pub fn Vector.on_ground(self) -> Vector { Vector { ..self, z: 0.0 } }
 pub data Pixel { x: F64, y: F64, scale: F64 = 1.0 }
 
 const distance = 35.0
-const eye_height = 21.0
+const eye_height = 20.0
 const nearest_depth = 4.0
 
 // The camera looks level, so that standing dominoes are upright on the screen.
@@ -41,7 +41,7 @@ pub fn Camera.new(focus: Vector, width: F64, height: F64) -> Camera {
   Camera {
     width,
     height,
-    horizon: height * (0.25 + 0.05 * narrowness),
+    horizon: height * (0.23 + 0.07 * narrowness),
     focus,
     center: width * (0.4 - 0.08 * narrowness),
     focal_length: min(height * 0.95, width * 1.6),
@@ -73,7 +73,7 @@ test "the focus is at the same place on the screen wherever it is, and the row r
   focus = Vector { x: each(0.0, 250.0), y: -4.0 }
   camera = Camera(focus, 1500.0, 1000.0)
   foot = camera.project(focus)
-  expect foot.x.is_near(600.0, 0.01) and foot.y.is_near(820.0, 0.01)
+  expect foot.x.is_near(600.0, 0.01) and foot.y.is_near(772.86, 0.01)
   ahead = camera.project(focus + Vector { x: 20.0 })
   expect ahead.x > foot.x and camera.horizon < ahead.y < foot.y and ahead.scale < foot.scale
   expect not camera.sees(focus - Vector { x: 60.0 }, 10.0)

@@ -1,37 +1,109 @@
 // Puts the picture together, from the back to the front.
 import browser
+import ../rules/course { Course }
 import ../rules/desert { Desert }
 import ../rules/run { Run }
+import ../rules/wave { buried_depth }
 import ./brush { Brush }
+import ./camera { Vector }
+import ./dust
 import ./light { rgb }
+import ./oasis
 import ./sand
 import ./sky
-import ./solid
+import ./solid { Face }
+import ./stones
 import ./tiles { Tile }
+
+type Shape = tile(Tile) | stone(faces: List<Face>, color: Int) | devil
+
+// Something that stands on the sand. A higher `layer` is further from the viewer.
+data Prop { shape: Shape, foot: Vector, layer: Int = 0 }
 
 pub fn draw(brush: Brush, desert: Desert, run: Run) {
   brush.pen.line_join = :round
   brush.pen.line_cap = :round
   sky.draw(brush)
   sand.draw(brush)
+  oasis.draw(brush, desert.course)
+  for devil in desert.devils { dust.draw_track(brush, devil) }
 
-  in_view = tiles_in_view(brush, run)
+  props = props_in_view(brush, desert, run)
+  draw_shadows(brush, props)
+  for prop in props { draw_prop(brush, run, prop) }
+}
+
+// They're in the order to draw them in. That's from the oasis back, since each domino leans on the
+// one after it, but between a fork and its meeting the far branch comes first and the near one
+// last.
+fn props_in_view(brush: Brush, desert: Desert, run: Run) -> List<Prop> {
+  var props = List<Prop>()
+  for index, piece in run.wave.pieces {
+    tile = Tile(run.wave, index)
+    layer = if desert.course.dominoes[index].lane.opposite() is none {
+      0
+    } else {
+      side_of(tile.pivot)
+    }
+
+    if not piece.is_buried() {
+      props.push(Prop { shape: :tile(tile), foot: tile.pivot.on_ground(), layer })
+    }
+  }
+
+  for spot in desert.rocks {
+    props.push(Prop { shape: :stone(stones.rock(spot), 0xb98a68), foot: stones.foot(spot) })
+  }
+
+  for spot in desert.rubble {
+    foot = stones.foot(spot)
+    props.push(Prop { shape: :stone(stones.rubble(spot), 0xfffaf0), foot, layer: side_of(foot) })
+  }
+
+  for devil in desert.devils {
+    props.push(Prop { shape: :devil, foot: dust.devil_foot(devil, run.tick) })
+  }
+
+  props.retain(prop => brush.camera.sees(prop.foot, 16.0))
+  props.sort_by(
+    prop => (-last_trunk_x(desert.course, prop.foot), -prop.layer, -prop.foot.x.to_int_clamped())
+  )
+  props
+}
+
+fn side_of(foot: Vector) -> Int {
+  if foot.y > 0.0 { 1 } else { -1 }
+}
+
+// This is the same for everything between a fork and its meeting, and is just past the fork.
+fn last_trunk_x(course: Course, foot: Vector) -> Int {
+  x = (foot.x * 1000.0).round().to_int_clamped()
+  trunk = course.dominoes.last_where(domino => domino.x <= x and domino.lane.opposite() is none)
+    else return x
+  if trunk.lane == :fork and trunk.x < x { trunk.x + 1 } else { x }
+}
+
+fn draw_shadows(brush: Brush, props: [Prop]) {
   brush.pen.begin_path()
-  for tile in in_view { solid.trace_shadow(brush, tile.faces()) }
+  for prop in props {
+    match prop.shape {
+      :tile(tile) => solid.trace_shadow(brush, tile.faces())
+      :stone(faces, _) => solid.trace_shadow(brush, faces)
+      :devil => {}
+    }
+  }
 
   brush.pen.fill_style = rgb(brush.hour.shade).css(alpha: 0.3)
   brush.pen.fill()
-  for tile in in_view { tiles.draw(brush, run.wave, tile) }
 }
 
-// They're in the order to draw them in, since each leans on the one after it.
-fn tiles_in_view(brush: Brush, run: Run) -> List<Tile> {
-  var found = List<Tile>()
-  for index, piece in reverse run.wave.pieces {
-    if piece.is_buried() { continue }
-    tile = Tile(run.wave, index)
-    if brush.camera.sees(tile.pivot, 12.0) { found.push(tile) }
+fn draw_prop(brush: Brush, run: Run, prop: Prop) {
+  match prop.shape {
+    :tile(tile) => {
+      tiles.draw(brush, run.wave, tile)
+      dust.draw_puffs(brush, tile, F64(run.wave.pieces[tile.index].sunk) / F64(buried_depth))
+    }
+    :stone(faces, color) => solid.draw(brush, faces, rgb(color))
+    :devil => dust.draw_devil(brush, prop.foot)
   }
-
-  found
 }

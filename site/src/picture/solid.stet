@@ -12,12 +12,11 @@ pub fn draw(brush: Brush, faces: [Face], color: Color) {
     corners = above_ground(face.corners)
     outline = brush.projected(corners)
     if not is_counterclockwise(outline) { continue }
-    style = brush.paint(color, corners[0], sunlight: face.sunlight)
-    brush.fill(outline, style)
+    brush.fill(outline, brush.paint(color, corners[0], sunlight: face.sunlight))
 
-    // A stroke of the same color rounds the edges, and closes the seams between faces.
-    brush.pen.stroke_style = style
-    brush.pen.line_width = 0.1 * outline[0].scale
+    // A slightly darker edge tells one domino from the next, and closes the seams between faces.
+    brush.pen.stroke_style = brush.paint(color, corners[0], sunlight: face.sunlight - 0.2)
+    brush.pen.line_width = 0.06 * outline[0].scale
     brush.pen.stroke()
   }
 }

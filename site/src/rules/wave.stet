@@ -11,7 +11,7 @@ const veer_per_tick = 45
 
 const sinking_tilt = 64 * degree
 const sinking_per_tick = 16
-const buried_depth = 6000
+pub const buried_depth = 6000
 
 pub type Steer = Int where -1 <= it <= 1
 
