@@ -7,7 +7,9 @@ import ../rules/wave { buried_depth }
 import ./brush { Brush }
 import ./camera { Vector }
 import ./dust
+import ./figure { Figure }
 import ./light { rgb }
+import ./markers
 import ./oasis
 import ./sand
 import ./sky
@@ -31,6 +33,14 @@ pub fn draw(brush: Brush, desert: Desert, run: Run) {
   props = props_in_view(brush, desert, run)
   draw_shadows(brush, props)
   for prop in props { draw_prop(brush, run, prop) }
+
+  // The runner goes on top, so that a nearer domino never hides them.
+  if run.ending is none {
+    markers.draw_leap_target(brush, run)
+    markers.draw_wobble(brush, run)
+  }
+
+  figure.draw(brush, Figure(run))
 }
 
 // They're in the order to draw them in. That's from the oasis back, since each domino leans on the
@@ -101,6 +111,7 @@ fn draw_prop(brush: Brush, run: Run, prop: Prop) {
   match prop.shape {
     :tile(tile) => {
       tiles.draw(brush, run.wave, tile)
+      markers.draw_water(brush, run, tile.index)
       dust.draw_puffs(brush, tile, F64(run.wave.pieces[tile.index].sunk) / F64(buried_depth))
     }
     :stone(faces, color) => solid.draw(brush, faces, rgb(color))
