@@ -92,5 +92,3 @@ pub fn Run.has_begun(self) -> Bool { @wave.toppled.size > 0 }
 pub fn Run.feet(self) -> Point { @runner.feet(@wave) }
 
 pub fn Run.toppled(self) -> Int { @ending?.toppled else @wave.toppled.size }
-
-pub fn Run.water_in_all(self) -> Int { @wave.course.dominoes.count(domino => domino.has_water) }

@@ -25,7 +25,7 @@ test "running along a short row collects its water and reaches the oasis" {
   var run = row(4)
   run.hold(forward, 10)
   expect run.ending?.fate == :arrived and run.toppled() == 4
-  expect run.water.size == 1 and run.water_in_all() == 1
+  expect run.water.size == 1
 }
 
 test "a runner who never eases off goes over an edge" {

@@ -1,0 +1,56 @@
+// The deserts on offer: six crossings from dawn to night, and a wild one for every seed.
+import ./picture/light { Hour }
+import ./rules/course { Spacing }
+import ./rules/desert { ForkCount, Recipe }
+
+pub table Crossing | title: Str     | hour: Hour | seed: u32 | forks: ForkCount | spacing: Spacing {
+  first_light      | "First Light"  | :dawn      | 9         | 1                | 50
+  broken_road      | "Broken Road"  | :morning   | 6         | 2                | 56
+  devils_noon      | "Devil’s Noon" | :noon      | 2         | 3                | 58
+  long_strides     | "Long Strides" | :afternoon | 3         | 3                | 64
+  ember_mile       | "Ember Mile"   | :sunset    | 4         | 4                | 64
+  moon_run         | "Moon Run"     | :night     | 8         | 5                | 64
+}
+
+pub type Seed = Int where 1 <= it <= 999_999, "A seed is a whole number from 1 to 999999."
+
+pub type Level = crossing(Crossing) | wild(Seed)
+
+pub fn Level.title(self) -> Text {
+  match self {
+    :crossing(crossing) => crossing.title
+    :wild(seed) => "Wild desert {seed}"
+  }
+}
+
+// Records are saved under this name.
+pub fn Level.key(self) -> Text {
+  match self {
+    :crossing(crossing) => crossing.name
+    :wild(seed) => "wild_{seed}"
+  }
+}
+
+pub fn Level.hour(self) -> Hour {
+  match self {
+    :crossing(crossing) => crossing.hour
+    :wild(seed) => Hour.all[seed % Hour.all.size]
+  }
+}
+
+pub fn Level.recipe(self) -> Recipe {
+  match self {
+    :crossing(crossing) => Recipe {
+      seed: crossing.seed,
+      forks: crossing.forks,
+      widest_spacing: crossing.spacing,
+      has_devils: Int(crossing) >= Int(Crossing.devils_noon),
+    }
+    :wild(seed) => Recipe { seed: u32(seed), forks: 3, widest_spacing: 62, has_devils: true }
+  }
+}
+
+pub fn Level.next(self) -> Level? {
+  :crossing(crossing) = self else return none
+  Level.crossing(try Crossing.all.get(Int(crossing) + 1))
+}

@@ -1,0 +1,53 @@
+// What a finished run is worth.
+import json { Json }
+import ./course { Course }
+import ./run { Run }
+import ./weight { ticks_per_second }
+
+// A wave that nobody rides takes about 120 ticks for each domino, so par has to be hurried for.
+const par_ticks_per_domino = 92
+
+// Time is kept in the tenths of a second that are shown, so a star always agrees with the clock.
+pub data Score { tenths: Int, water: Int, toppled: Int }
+pub Score is Json
+
+pub fn Score.of(run: Run) -> Score? {
+  claim (result is not none) == (run.ending?.fate == :arrived)
+
+  if run.ending?.fate != :arrived { return none }
+  Score { tenths: tenths(run.race_ticks), water: run.water.size, toppled: run.toppled() }
+}
+
+pub fn tenths(ticks: Int) -> Int { ticks * 10 / ticks_per_second }
+
+// The best of each figure, which needn't all come from one run.
+pub fn Score.best_with(self, other: Score) -> Score {
+  Score {
+    tenths: min(@tenths, other.tenths),
+    water: max(@water, other.water),
+    toppled: max(@toppled, other.toppled),
+  }
+}
+
+pub data Goals { par_seconds: Int, water: Int }
+
+pub fn Goals.new(course: Course) -> Goals {
+  Goals {
+    par_seconds: (course.route.size * par_ticks_per_domino).ceil_div(ticks_per_second),
+    water: course.dominoes.count(domino => domino.has_water),
+  }
+}
+
+pub fn Goals.is_within_par(self, score: Score) -> Bool { score.tenths <= @par_seconds * 10 }
+
+pub fn Goals.has_all_water(self, score: Score) -> Bool { score.water >= @water }
+
+// There's one star for arriving, one for the water and one for the time.
+pub fn Goals.stars(self, score: Score) -> Int {
+  1 + [@has_all_water(score), @is_within_par(score)].count(is_met => is_met)
+}
+
+pub proof fn no_star_is_ever_lost(goals: Goals, best: Score, latest: Score) {
+  require 0 <= goals.par_seconds <= 3600
+  claim goals.stars(best.best_with(latest)) >= max(goals.stars(best), goals.stars(latest))
+}
