@@ -1,6 +1,64 @@
 @import "stet/look";
 
-@palette { color: #f2a444; gray: warm }
+@palette { color: #ffb454; gray: warm }
 
-main { position: fixed; inset: 0; overflow: hidden }
+:root {
+  --radius: 14px;
+  --font-heading: "Iowan Old Style", "Palatino Linotype", Palatino, Georgia, serif;
+  --ink: #fff6e8;
+  --faint-ink: #e6d3cf;
+  --glass: rgb(36 22 52 / 72%);
+  --panel: #2a1b3d;
+  --edge: rgb(255 246 232 / 22%);
+  --gold: #ffc857;
+}
+
+main { position: fixed; inset: 0; overflow: hidden; color: var(--ink); background: #e8a06c; outline: none }
 canvas { display: block; width: 100%; height: 100% }
+
+.eyebrow { color: var(--gold); font-size: 0.78rem; font-weight: 600; letter-spacing: 0.16em; text-transform: uppercase }
+
+.star { display: inline-flex; color: rgb(255 246 232 / 40%) }
+.star.won { color: var(--gold) }
+.star.won svg { fill: currentColor }
+
+button:not(.primary) { color: var(--ink); background: rgb(255 246 232 / 8%); border: 1px solid var(--edge) }
+button:not(.primary):hover { background: rgb(255 246 232 / 18%) }
+button.primary { color: #2a1b3d; background: var(--gold); font-weight: 700 }
+
+/* The figures along the top. */
+.hud {
+  position: absolute;
+  inset: 12px 12px auto;
+  display: flex;
+  align-items: center;
+  gap: 8px 24px;
+  max-width: 1040px;
+  margin-inline: auto;
+  padding: 8px 10px 8px 20px;
+  border-radius: 18px;
+  background: var(--glass);
+}
+.hud h1 { margin: 0; font-size: 1.25rem; white-space: nowrap }
+.hud dl { display: flex; gap: 18px; margin: 0 0 0 auto }
+.hud dt { color: var(--faint-ink); font-size: 0.72rem; white-space: nowrap }
+.hud dd { min-width: 3.6rem; margin: 0; font-size: 1.15rem; font-weight: 700; font-variant-numeric: tabular-nums; white-space: nowrap }
+
+/* The pads along the bottom. */
+.pads { position: absolute; inset: auto 12px 12px; display: flex; justify-content: space-between; align-items: end; user-select: none; -webkit-user-select: none }
+.pad-group { display: flex; gap: 8px }
+.pads button.pad { flex-direction: column; gap: 2px; width: 84px; height: 64px; padding: 0; background: var(--glass); font-size: 0.75rem; touch-action: none }
+.pads button.pad[aria-pressed="true"] { color: #2a1b3d; background: var(--gold) }
+.pad svg { width: 24px; height: 24px }
+.pad kbd { padding: 0; border: 0; color: inherit; background: none; font: 700 0.95rem/24px var(--font-sans) }
+
+/* The cards for a pause and a result. */
+dialog { width: min(27rem, 100vw - 24px); padding: 24px; border: 1px solid var(--edge); color: var(--ink); background: var(--panel); text-align: center }
+dialog::backdrop { background: rgb(26 14 40 / 25%); backdrop-filter: none }
+dialog h2 { margin-top: 4px; font-size: 1.9rem }
+dialog .muted { color: var(--faint-ink) }
+dialog footer { display: flex; flex-wrap: wrap; justify-content: center; gap: 8px }
+
+.goals { display: grid; grid-template-columns: repeat(3, 1fr); padding: 0; list-style: none }
+.goals li { display: grid; justify-items: center; gap: 6px; margin: 0; font-size: 0.9rem }
+.goals svg { width: 46px; height: 46px; stroke-width: 1.4 }

@@ -1,5 +1,21 @@
+// Riding the Domino Wave. This file lays out the page and hears the keyboard.
+import ./game
+import ./hud { Hud }
+import ./input { control_for }
+import ./result { Result }
 import ./stage { Stage }
 
+fn key_down(event: KeyEvent) {
+  if event.ctrl or event.alt or event.meta { return }
+  control = control_for(event.code) else return
+  event.prevent_default()
+  game.press(event.code, control)
+}
+
 view Page() {
-  <main class="dark"><Stage/></main>
+  <main class="dark" on.keydown={key_down(event)} on.keyup={game.release(event.code)}>
+    <Stage/>
+    <Hud/>
+    if game.is_over and game.run.ending is some(ending) { <Result fate={ending.fate}/> }
+  </main>
 }

@@ -1,8 +1,50 @@
-import test_tabs { open_tab, role }
+import test_tabs { css, role, wait }
+import ./helpers { figures, hold, open_game, run_with_rests }
 
 with test_tabs
 
-test "the page shows the desert" {
-  tab = open_tab("/")
-  expect tab.is_visible(role(:img, "A row of giant dominoes across a desert"))
+test "nothing happens until the runner steps forward, and then the clock runs" {
+  tab = open_game()
+  hold(tab, "left", 1s)
+  expect figures(tab) == ["0", "0 of 3", "0.0 s"]
+  hold(tab, each("right", "d"), 550ms)
+  expect figures(tab) == ["1", "0 of 3", "0.5 s"]
+}
+
+test "a runner who never eases off falls, and can run again from the start" {
+  tab = open_game()
+  hold(tab, "right", 16s)
+  expect tab.is_visible("Over the edge") and tab.count(css(".goals")) == 0
+  expect tab.texts(css("#tally")) == ["{figures(tab)[0]} of 43 dominoes toppled"]
+  tab.press("enter")
+  wait(1s)
+  expect tab.count(role(:dialog)) == 0 and figures(tab) == ["0", "0 of 3", "0.0 s"]
+}
+
+test "a runner who stands still is swallowed" {
+  tab = open_game()
+  hold(tab, "right", 200ms)
+  wait(8s)
+  expect tab.is_visible("Swallowed by the sand")
+}
+
+test "reaching the oasis shows the stars that were won, and leads to the next crossing" {
+  set_time_limit(120s)
+  tab = open_game()
+  run_with_rests(tab)
+  expect tab.is_visible("You reached the oasis")
+  expect tab.texts(css(".goals li")) == ["Arrived", "2 of 3 water", "{figures(tab)[2]}, par 23"]
+  expect tab.texts(css("#tally")) == ["43 of 43 dominoes toppled"]
+  expect tab.count(role(:img, "Won")) == 2 and tab.count(role(:img, "Missed")) == 1
+  tab.click("Next crossing")
+  expect tab.texts(css("h1")) == ["Broken Road"] and figures(tab) == ["0", "0 of 5", "0.0 s"]
+}
+
+test "a pad works for as long as a finger is on it, even if the touch is canceled" {
+  tab = open_game()
+  tab.finger_down("Run", 10.0, 10.0)
+  wait(550ms)
+  expect tab.attribute("Run", "aria-pressed") == "true" and figures(tab)[0] == "1"
+  if each(true, false) { tab.finger_up() } else { tab.cancel_touch() }
+  expect tab.attribute("Run", "aria-pressed") == "false"
 }

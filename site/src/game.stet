@@ -1,17 +1,40 @@
 // The state of the game, and the loop that moves it on.
+import ./input { Control, Input }
+import ./level { Level }
 import ./picture/camera { Vector, place }
-import ./rules/desert { Desert, Recipe }
-import ./rules/guide
+import ./rules/desert { Desert }
 import ./rules/run { Run }
+import ./rules/score { Goals }
 import ./rules/weight { ticks_per_second }
 
 const tick_ms = 1000.0 / F64(ticks_per_second)
 
-pub var desert = Desert(Recipe { seed: 0, forks: 3, has_devils: true })
+// An ending plays out for this long before the result covers it.
+const ending_ticks = 170
+
+pub var level = Level.crossing(:first_light)
+pub live desert = Desert(@level.recipe())
+pub live goals = Goals(@desert.course)
+
 pub var run = Run(@desert)
+pub var input = Input()
+pub live is_over = @run.ending is some(ending) and @run.tick - ending.tick >= ending_ticks
 
 // This is what the camera looks at. It trails the runner, to smooth out their steps.
 pub var focus = Vector {}
+
+pub fn start(chosen: Level) {
+  @level = chosen
+  @run = Run(@desert)
+  @input = Input()
+  @focus = Vector {}
+}
+
+pub fn restart() { start(@level) }
+
+pub fn press(source: Str, control: Control) { @input.press(source, control) }
+
+pub fn release(source: Str) { @input.release(source) }
 
 task keep_time {
   var last_frame = await Window.next_frame()
@@ -30,7 +53,7 @@ task keep_time {
 }
 
 fn tick() {
-  @run.advance(guide.controls(@run, :topple_both))
-  feet = place(@run.feet())
+  @run.advance(@input.take_controls())
+  feet = place(@run.ending?.place else @run.feet())
   @focus += (Vector { x: feet.x + 2.0, y: feet.y * 0.6 } - @focus) * 0.02
 }

@@ -23,7 +23,7 @@ fn animate(canvas: HTMLCanvasElement) {
     fit(canvas, pen, F64(width), F64(height))
     camera = Camera(game.focus, F64(width), F64(height))
     seconds = F64(game.run.tick) / F64(ticks_per_second)
-    scene.draw(Brush { pen, camera, hour: :dawn, seconds }, game.desert, game.run)
+    scene.draw(Brush { pen, camera, hour: game.level.hour(), seconds }, game.desert, game.run)
   }
 }
 

@@ -1,0 +1,28 @@
+import test_tabs { BrowserTab, css, open_tab, wait }
+
+// A small window and few frames keep the tests quick.
+pub fn open_game(address: Str = "/") -> BrowserTab {
+  tab = open_tab(address)
+  tab.resize(800, 500)
+  tab.set_frame_rate(10)
+  wait(200ms)
+  tab
+}
+
+pub fn hold(tab: BrowserTab, key: Str, time: Duration) {
+  tab.key_down(key)
+  wait(time)
+  tab.key_up(key)
+}
+
+// The dominoes toppled, the water and the time.
+pub fn figures(tab: BrowserTab) -> List<Text> { tab.texts(css(".hud dd")) }
+
+// Runs, with a short rest now and then, until the result comes up.
+pub fn run_with_rests(tab: BrowserTab) {
+  for _ in 0..40 {
+    if tab.count(css("dialog")) > 0 { return }
+    hold(tab, "right", 1500ms)
+    wait(200ms)
+  }
+}

@@ -1,0 +1,51 @@
+// What's shown over the picture during a run: the figures and the pads.
+import icons { Icon }
+import ./game
+import ./input { Control }
+import ./rules/score { tenths }
+
+pub fn seconds_text(count: Int) -> Text { "{count / 10}.{count % 10} s" }
+
+pub view Hud() {
+  live time = seconds_text(tenths(game.run.race_ticks))
+  live water = game.run.water.size
+  live toppled = game.run.toppled()
+
+  <header class="hud">
+    <h1>{game.level.title()}</h1>
+    <dl>
+      <div><dt>"Toppled"</dt><dd id="toppled">"{@toppled}"</dd></div>
+      <div><dt>"Water"</dt><dd id="water">"{@water} of {game.goals.water}"</dd></div>
+      <div><dt>"Par {game.goals.par_seconds} s"</dt><dd id="time">{@time}</dd></div>
+    </dl>
+  </header>
+  <div class="pads">
+    <div class="pad-group">
+      <Pad control={:far} label="Steer far"><Icon name={icons.arrow_up}/></Pad>
+      <Pad control={:near} label="Steer near"><Icon name={icons.arrow_down}/></Pad>
+      <Pad control={:leap} label="Leap"><kbd>"Space"</kbd></Pad>
+    </div>
+    <div class="pad-group">
+      <Pad control={:back} label="Hang back"><Icon name={icons.arrow_left}/></Pad>
+      <Pad control={:forward} label="Run"><Icon name={icons.arrow_right}/></Pad>
+    </div>
+  </div>
+}
+
+// A pad is held with a finger or the mouse, and also shows which key does the same.
+view Pad(control: Control, label: Str, children: view()) {
+  <button
+    class="pad pad-{control.name}"
+    tabindex="-1"
+    aria-label={label}
+    aria-pressed={game.input.is_held(control)}
+    on.pointerdown={game.press("pointer {event.id}", control)}
+    on.pointermove={}
+    on.pointerup={game.release("pointer {event.id}")}
+    on.pointercancel={game.release("pointer {event.id}")}
+    on.contextmenu={event.prevent_default()}
+  >
+    children()
+    <span>{label}</span>
+  </button>
+}

@@ -1,0 +1,70 @@
+// The card that comes up when a run is over.
+import icons { Icon }
+import widgets/dialog
+import ./game
+import ./hud { seconds_text }
+import ./rules/run { Fate }
+import ./rules/score { Score }
+
+table headline(fate: Fate) -> Str {
+  :arrived      => "You reached the oasis"
+  :overbalanced => "Over the edge"
+  :swallowed    => "Swallowed by the sand"
+  :blown_away   => "Blown away"
+}
+
+table advice(fate: Fate) -> Str {
+  :arrived      => ""
+  :overbalanced => "Leaning out over a gap costs balance. Let go of → when the arc turns red."
+  :swallowed    => "Fallen dominoes sink. Keep up with the wave, and leap across if it stalls."
+  :blown_away   => "Hold ← to stall the wave until the dust devil has crossed, and then run."
+}
+
+pub view Result(fate: Fate) {
+  <dialog.AlertDialog aria-label={headline(fate)} on.close={game.restart()}>
+    <p class="eyebrow">{game.level.title()}</p>
+    <h2>{headline(fate)}</h2>
+    if Score.of(game.run) is some(earned) {
+      <Stars earned={earned}/>
+    } else {
+      <p>{advice(fate)}</p>
+    }
+    <p class="muted" id="tally">
+      "{game.run.toppled()} of {game.desert.course.dominoes.size} dominoes toppled"
+    </p>
+    <footer>
+      if fate == :arrived and game.level.next() is some(next) {
+        <button class="primary" autofocus on.click={game.start(next)}>"Next crossing"</button>
+        <button on.click={game.restart()}>"Run again"</button>
+      } else {
+        <button class="primary" autofocus on.click={game.restart()}>"Run again"</button>
+      }
+    </footer>
+  </dialog.AlertDialog>
+}
+
+view Stars(earned: Score) {
+  <ul class="goals">
+    <Goal is_won={true}>"Arrived"</Goal>
+    <Goal is_won={game.goals.has_all_water(earned)}>
+      "{earned.water} of {game.goals.water} water"
+    </Goal>
+    <Goal is_won={game.goals.is_within_par(earned)}>
+      "{seconds_text(earned.tenths)}, par {game.goals.par_seconds}"
+    </Goal>
+  </ul>
+}
+
+view Goal(is_won: Bool, children: view()) {
+  <li>
+    <span
+      class="star"
+      class.won={is_won}
+      role="img"
+      aria-label={if is_won { "Won" } else { "Missed" }}
+    >
+      <Icon name={icons.star}/>
+    </span>
+    children()
+  </li>
+}
