@@ -54,11 +54,68 @@ button.primary { color: #2a1b3d; background: var(--gold); font-weight: 700 }
 
 /* The cards for a pause and a result. */
 dialog { width: min(27rem, 100vw - 24px); padding: 24px; border: 1px solid var(--edge); color: var(--ink); background: var(--panel); text-align: center }
-dialog::backdrop { background: rgb(26 14 40 / 25%); backdrop-filter: none }
-dialog h2 { margin-top: 4px; font-size: 1.9rem }
+dialog::backdrop { background: rgb(26 14 40 / 10%); backdrop-filter: none }
+dialog h2 { margin-top: 4px; font: 700 1.9rem/1.1 var(--font-heading) }
 dialog .muted { color: var(--faint-ink) }
+dialog .muted + .muted { margin-top: -12px }
 dialog footer { display: flex; flex-wrap: wrap; justify-content: center; gap: 8px }
+
+/* A result keeps to one side, so that the ending stays in view. */
+@media (min-aspect-ratio: 1) { dialog.result { margin-left: max(16px, 3vw) } }
+@media (max-aspect-ratio: 1) { dialog.result { margin-top: 12px } }
 
 .goals { display: grid; grid-template-columns: repeat(3, 1fr); padding: 0; list-style: none }
 .goals li { display: grid; justify-items: center; gap: 6px; margin: 0; font-size: 0.9rem }
 .goals svg { width: 46px; height: 46px; stroke-width: 1.4 }
+
+/* The menu. */
+.menu {
+  position: absolute;
+  inset: 50% auto auto max(16px, 3vw);
+  translate: 0 -50%;
+  display: grid;
+  gap: 16px;
+  width: min(28rem, 100vw - 32px);
+  max-height: calc(100% - 24px);
+  padding: 28px;
+  overflow-y: auto;
+  border-radius: 24px;
+  background: rgb(36 22 52 / 86%);
+  box-shadow: 0 20px 60px rgb(36 22 52 / 35%);
+}
+.menu h1 { margin: 0; font-size: clamp(2.1rem, 9vw, 3.2rem); line-height: 1 }
+.menu h1 small { display: block; margin-bottom: 4px; color: var(--gold); font-size: 0.45em; font-style: italic; font-weight: 400 }
+.menu p { margin: 0; color: var(--faint-ink) }
+
+.crossings { display: grid; grid-template-columns: 1fr 1fr; gap: 8px; margin: 0; padding: 0; list-style: none }
+.crossings li { margin: 0 }
+.menu button.crossing {
+  display: grid;
+  grid-template-columns: 1fr auto;
+  justify-items: start;
+  gap: 2px 4px;
+  width: 100%;
+  height: auto;
+  padding: 10px 12px 13px;
+  overflow: hidden;
+  background-image: linear-gradient(90deg, var(--zenith), var(--haze));
+  background-position: bottom;
+  background-size: 100% 4px;
+  background-repeat: no-repeat;
+}
+.crossing strong { grid-column: 1 / -1; font-size: 1rem }
+.crossing small { color: var(--faint-ink) }
+.crossing:focus { outline: 2px solid var(--gold); outline-offset: 0 }
+.crossing svg { width: 14px; height: 14px }
+.stars { display: flex }
+.hour-dawn { --zenith: #7c8fd6; --haze: #ffd3a8 }
+.hour-morning { --zenith: #3f93d2; --haze: #fbe9c8 }
+.hour-noon { --zenith: #2a86cf; --haze: #ffffff }
+.hour-afternoon { --zenith: #4a8fa8; --haze: #ffc05a }
+.hour-sunset { --zenith: #8a4fc4; --haze: #ff7f42 }
+.hour-night { --zenith: #303c94; --haze: #ccd8ff }
+
+.wild { display: grid; grid-template-columns: 1fr auto; align-items: end; gap: 8px }
+.wild button { align-self: end }
+.wild label { color: var(--faint-ink); font-weight: 400 }
+.wild input { width: 100%; border-color: var(--edge); color: var(--ink); background: rgb(0 0 0 / 25%) }

@@ -2,11 +2,12 @@
 import ./game
 import ./hud { Hud }
 import ./input { control_for }
+import ./menu { Menu }
 import ./result { Result }
 import ./stage { Stage }
 
 fn key_down(event: KeyEvent) {
-  if event.ctrl or event.alt or event.meta { return }
+  if game.screen != :playing or event.ctrl or event.alt or event.meta { return }
   control = control_for(event.code) else return
   event.prevent_default()
   game.press(event.code, control)
@@ -15,7 +16,11 @@ fn key_down(event: KeyEvent) {
 view Page() {
   <main class="dark" on.keydown={key_down(event)} on.keyup={game.release(event.code)}>
     <Stage/>
-    <Hud/>
-    if game.is_over and game.run.ending is some(ending) { <Result fate={ending.fate}/> }
+    if game.screen == :menu {
+      <Menu/>
+    } else {
+      <Hud/>
+      if game.is_over and game.run.ending is some(ending) { <Result fate={ending.fate}/> }
+    }
   </main>
 }

@@ -1,10 +1,10 @@
 import test_tabs { css, role, wait }
-import ./helpers { figures, hold, open_game, run_with_rests }
+import ./helpers { figures, hold, run_with_rests, start_crossing }
 
 with test_tabs
 
 test "nothing happens until the runner steps forward, and then the clock runs" {
-  tab = open_game()
+  tab = start_crossing()
   hold(tab, "left", 1s)
   expect figures(tab) == ["0", "0 of 3", "0.0 s"]
   hold(tab, each("right", "d"), 550ms)
@@ -12,7 +12,7 @@ test "nothing happens until the runner steps forward, and then the clock runs" {
 }
 
 test "a runner who never eases off falls, and can run again from the start" {
-  tab = open_game()
+  tab = start_crossing()
   hold(tab, "right", 16s)
   expect tab.is_visible("Over the edge") and tab.count(css(".goals")) == 0
   expect tab.texts(css("#tally")) == ["{figures(tab)[0]} of 43 dominoes toppled"]
@@ -22,7 +22,7 @@ test "a runner who never eases off falls, and can run again from the start" {
 }
 
 test "a runner who stands still is swallowed" {
-  tab = open_game()
+  tab = start_crossing()
   hold(tab, "right", 200ms)
   wait(8s)
   expect tab.is_visible("Swallowed by the sand")
@@ -30,7 +30,7 @@ test "a runner who stands still is swallowed" {
 
 test "reaching the oasis shows the stars that were won, and leads to the next crossing" {
   set_time_limit(120s)
-  tab = open_game()
+  tab = start_crossing()
   run_with_rests(tab)
   expect tab.is_visible("You reached the oasis")
   expect tab.texts(css(".goals li")) == ["Arrived", "2 of 3 water", "{figures(tab)[2]}, par 23"]
@@ -41,7 +41,7 @@ test "reaching the oasis shows the stars that were won, and leads to the next cr
 }
 
 test "a pad works for as long as a finger is on it, even if the touch is canceled" {
-  tab = open_game()
+  tab = start_crossing()
   tab.finger_down("Run", 10.0, 10.0)
   wait(550ms)
   expect tab.attribute("Run", "aria-pressed") == "true" and figures(tab)[0] == "1"

@@ -1,10 +1,13 @@
 // The state of the game, and the loop that moves it on.
+import router
 import ./input { Control, Input }
-import ./level { Level }
+import ./level { Level, Seed }
 import ./picture/camera { Vector, place }
+import ./records
 import ./rules/desert { Desert }
+import ./rules/guide
 import ./rules/run { Run }
-import ./rules/score { Goals }
+import ./rules/score { Goals, Score }
 import ./rules/weight { ticks_per_second }
 
 const tick_ms = 1000.0 / F64(ticks_per_second)
@@ -12,7 +15,11 @@ const tick_ms = 1000.0 / F64(ticks_per_second)
 // An ending plays out for this long before the result covers it.
 const ending_ticks = 170
 
-pub var level = Level.crossing(:first_light)
+// Behind the menu, the guide does the running.
+pub type Screen = menu | playing
+
+pub var screen = if linked_level() is none { Screen.menu } else { Screen.playing }
+pub var level = linked_level() else Level.crossing(:ember_mile)
 pub live desert = Desert(@level.recipe())
 pub live goals = Goals(@desert.course)
 
@@ -23,8 +30,26 @@ pub live is_over = @run.ending is some(ending) and @run.tick - ending.tick >= en
 // This is what the camera looks at. It trails the runner, to smooth out their steps.
 pub var focus = Vector {}
 
+// A wild desert has an address of its own, to send to a friend.
+fn linked_level() -> Level? {
+  number = try (try router.query("seed")).to_int()
+  Level.wild(try Seed.of(number))
+}
+
 pub fn start(chosen: Level) {
   @level = chosen
+  @screen = :playing
+  if chosen is :wild(seed) { router.replace("?seed={seed}") } else { router.replace("/") }
+  stand_dominoes_up()
+}
+
+pub fn show_menu() {
+  @screen = :menu
+  router.replace("/")
+  stand_dominoes_up()
+}
+
+fn stand_dominoes_up() {
   @run = Run(@desert)
   @input = Input()
   @focus = Vector {}
@@ -53,7 +78,21 @@ task keep_time {
 }
 
 fn tick() {
-  @run.advance(@input.take_controls())
+  if @screen == :menu { demonstrate() } else { play() }
   feet = place(@run.ending?.place else @run.feet())
   @focus += (Vector { x: feet.x + 2.0, y: feet.y * 0.6 } - @focus) * 0.02
+}
+
+fn demonstrate() {
+  @run.advance(guide.controls(@run, :topple_both))
+  if @run.ending is some(ending) and @run.tick > ending.tick + 3 * ending_ticks {
+    stand_dominoes_up()
+  }
+}
+
+fn play() {
+  @run.advance(@input.take_controls())
+  if @run.ending?.tick == @run.tick and Score.of(@run) is some(earned) {
+    records.save(@level, earned)
+  }
 }

@@ -9,6 +9,12 @@ pub fn open_game(address: Str = "/") -> BrowserTab {
   tab
 }
 
+pub fn start_crossing(title: Str = "First Light") -> BrowserTab {
+  tab = open_game()
+  tab.click(title)
+  tab
+}
+
 pub fn hold(tab: BrowserTab, key: Str, time: Duration) {
   tab.key_down(key)
   wait(time)

@@ -3,6 +3,7 @@ import icons { Icon }
 import widgets/dialog
 import ./game
 import ./hud { seconds_text }
+import ./records
 import ./rules/run { Fate }
 import ./rules/score { Score }
 
@@ -21,7 +22,7 @@ table advice(fate: Fate) -> Str {
 }
 
 pub view Result(fate: Fate) {
-  <dialog.AlertDialog aria-label={headline(fate)} on.close={game.restart()}>
+  <dialog.AlertDialog class="result" aria-label={headline(fate)} on.close={game.show_menu()}>
     <p class="eyebrow">{game.level.title()}</p>
     <h2>{headline(fate)}</h2>
     if Score.of(game.run) is some(earned) {
@@ -32,6 +33,11 @@ pub view Result(fate: Fate) {
     <p class="muted" id="tally">
       "{game.run.toppled()} of {game.desert.course.dominoes.size} dominoes toppled"
     </p>
+    if records.best(game.level) is some(best) {
+      <p class="muted" id="best">
+        "Your best: {seconds_text(best.tenths)}, {best.toppled} toppled"
+      </p>
+    }
     <footer>
       if fate == :arrived and game.level.next() is some(next) {
         <button class="primary" autofocus on.click={game.start(next)}>"Next crossing"</button>
@@ -39,6 +45,7 @@ pub view Result(fate: Fate) {
       } else {
         <button class="primary" autofocus on.click={game.restart()}>"Run again"</button>
       }
+      <button on.click={game.show_menu()}>"Menu"</button>
     </footer>
   </dialog.AlertDialog>
 }

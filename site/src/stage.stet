@@ -21,7 +21,7 @@ fn animate(canvas: HTMLCanvasElement) {
     (width, height) = Window.size()
     if width == 0 or height == 0 { continue }
     fit(canvas, pen, F64(width), F64(height))
-    camera = Camera(game.focus, F64(width), F64(height))
+    camera = Camera(game.focus, F64(width), F64(height), has_menu: game.screen == :menu)
     seconds = F64(game.run.tick) / F64(ticks_per_second)
     scene.draw(Brush { pen, camera, hour: game.level.hour(), seconds }, game.desert, game.run)
   }

@@ -34,16 +34,17 @@ pub type Camera {
 }
 
 // A narrow screen looks more nearly along the row, so that it shows as much of what's coming.
-pub fn Camera.new(focus: Vector, width: F64, height: F64) -> Camera {
+pub fn Camera.new(focus: Vector, width: F64, height: F64, has_menu: Bool = false) -> Camera {
   narrowness = ((1.5 - width / height) / 1.0).clamp(0.0, 1.0)
   yaw = (29.0 + 23.0 * narrowness).to_radians()
   forward = Vector { x: yaw.sin(), y: yaw.cos() }
+  menu_room = if has_menu and width > height { 0.2 } else { 0.0 }
   Camera {
     width,
     height,
     horizon: height * (0.23 + 0.07 * narrowness),
     focus,
-    center: width * (0.4 - 0.08 * narrowness),
+    center: width * (0.4 - 0.08 * narrowness + menu_room),
     focal_length: min(height * 0.95, width * 1.6),
     eye: (focus.on_ground() - forward * distance).raised(eye_height),
     forward,

@@ -1,0 +1,63 @@
+import test_tabs { css, role, wait }
+import ./helpers { figures, hold, open_game, run_with_rests, start_crossing }
+
+with test_tabs
+
+const seed_field = "Or any seed, for a wild desert"
+
+test "Enter starts the first crossing afresh, whatever the guide was doing" {
+  tab = open_game()
+  wait(3s)
+  tab.press("enter")
+  wait(1s)
+  expect tab.texts(css("h1")) == ["First Light"] and figures(tab) == ["0", "0 of 3", "0.0 s"]
+}
+
+test "the guide's crossing isn't saved as the player's" {
+  set_time_limit(120s)
+  tab = open_game()
+  wait(45s)
+  expect tab.count(role(:img, "0 of 3 stars")) == 6 and tab.stored(:local, "records") is none
+}
+
+test "an arrival is remembered after a reload, and a failure changes nothing" {
+  set_time_limit(120s)
+  tab = start_crossing()
+  run_with_rests(tab)
+  time = figures(tab)[2]
+  expect tab.texts(css("#best")) == ["Your best: {time}, 43 toppled"]
+  tab.click("Run again")
+  hold(tab, "right", 200ms)
+  wait(8s)
+  expect tab.texts(css("#best")) == ["Your best: {time}, 43 toppled"]
+  tab.reload()
+  expect tab.texts(css(".crossing small"))[..3] == ["Best {time}", "Start here", "3 forks"]
+  expect tab.count(role(:img, "2 of 3 stars")) == 1 and tab.is_focused("Broken Road")
+}
+
+test "a slower run keeps the best time and water, and adds what it did better" {
+  set_time_limit(120s)
+  tab = open_game()
+  tab.store(:local, "records", `{"best":{"first_light":{"tenths":150,"water":3,"toppled":30}}}`)
+  tab.click("First Light")
+  run_with_rests(tab)
+  expect tab.texts(css("#best")) == ["Your best: 15.0 s, 43 toppled"]
+  tab.click("Menu")
+  expect tab.count(role(:img, "3 of 3 stars")) == 1
+}
+
+test "a wild desert has an address that opens it again" {
+  tab = open_game()
+  tab.type(seed_field, "4021")
+  tab.click("Cross it")
+  expect tab.address() == "/?seed=4021"
+  expect open_game("/?seed=4021").texts(css("h1")) == ["Wild desert 4021"]
+}
+
+test "a seed that isn't one starts nothing, whether it's typed or in the address" {
+  seed = each("", "0", "1000000", "sand")
+  tab = open_game("/?seed={seed}")
+  tab.type(seed_field, seed)
+  tab.press_in(seed_field, "enter")
+  expect tab.is_disabled("Cross it") and tab.count(css(".hud")) == 0
+}
