@@ -33,7 +33,7 @@ test "reaching the oasis shows the stars that were won, and leads to the next cr
   tab = start_crossing()
   run_with_rests(tab)
   expect tab.is_visible("You reached the oasis")
-  expect tab.texts(css(".goals li")) == ["Arrived", "2 of 3 water", "{figures(tab)[2]}, par 23"]
+  expect tab.texts(css(".goals li")) == ["Arrived", "2 of 3 water", "{figures(tab)[2]}, par 21"]
   expect tab.texts(css("#tally")) == ["43 of 43 dominoes toppled"]
   expect tab.count(role(:img, "Won")) == 2 and tab.count(role(:img, "Missed")) == 1
   tab.click("Next crossing")

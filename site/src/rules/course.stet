@@ -89,6 +89,8 @@ fn Slab.placed(self, x: Int, y: Offset, take behind: List<Int>) -> Domino {
 // The index of the domino that falls into the oasis.
 pub fn Course.last(self) -> Int { @dominoes.size - 1 }
 
+pub fn Course.length(self) -> Int { @dominoes[@last()].x }
+
 // The neighbors that a domino falls toward. A fork has two.
 pub fn Course.ahead_of(self, index: Int) -> List<Int> {
   claim every next in result {

@@ -4,8 +4,8 @@ import ./course { Course }
 import ./run { Run }
 import ./weight { ticks_per_second }
 
-// A wave that nobody rides takes about 120 ticks for each domino, so par has to be hurried for.
-const par_ticks_per_domino = 92
+// This is in millimeters a second. A wave that nobody hurries is much slower.
+const par_speed = 6600
 
 // Time is kept in the tenths of a second that are shown, so a star always agrees with the clock.
 pub data Score { tenths: Int, water: Int, toppled: Int }
@@ -33,7 +33,7 @@ pub data Goals { par_seconds: Int, water: Int }
 
 pub fn Goals.new(course: Course) -> Goals {
   Goals {
-    par_seconds: (course.route.size * par_ticks_per_domino).ceil_div(ticks_per_second),
+    par_seconds: course.length().ceil_div(par_speed),
     water: course.dominoes.count(domino => domino.has_water),
   }
 }

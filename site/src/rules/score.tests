@@ -9,7 +9,7 @@ test "a star is won on the mark, and lost just past it" {
 
 test "the goals come from the course" {
   course = Course(List.filled_by(9, index => Rank { main: Slab { has_water: index < 2 } }))
-  expect Goals(course) == Goals { par_seconds: 8, water: 2 }
+  expect Goals(course) == Goals { par_seconds: 7, water: 2 }
 }
 
 expect Score { tenths: 5, water: 1, toppled: 9 }.best_with(Score {
