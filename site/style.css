@@ -44,6 +44,17 @@ button.primary { color: #2a1b3d; background: var(--gold); font-weight: 700 }
 .hud dt { color: var(--faint-ink); font-size: 0.72rem; white-space: nowrap }
 .hud dd { min-width: 3.6rem; margin: 0; font-size: 1.15rem; font-weight: 700; font-variant-numeric: tabular-nums; white-space: nowrap }
 
+.chart { flex: 1; min-width: 0; height: 44px }
+.chart path { fill: none; stroke: rgb(255 246 232 / 75%); stroke-width: 2; stroke-linecap: round }
+.chart-water { fill: #4cc3ff }
+.chart-oasis { fill: #3fd0cf; stroke: #6fb85a; stroke-width: 3 }
+.chart-runner { fill: #ff4a5f; stroke: white; stroke-width: 1.5 }
+
+/* The hint goes over the dunes, just above where the player is looking. */
+.hints { position: absolute; inset: max(25%, 76px) 12px auto; display: grid; justify-items: center; pointer-events: none }
+.hints p { margin: 0; padding: 8px 20px; border-radius: 20px; background: var(--glass); font-size: 1.1rem; font-weight: 600; text-align: center }
+.hints p.urgent { background: #c81e3a }
+
 /* The pads along the bottom. */
 .pads { position: absolute; inset: auto 12px 12px; display: flex; justify-content: space-between; align-items: end; user-select: none; -webkit-user-select: none }
 .pad-group { display: flex; gap: 8px }

@@ -48,3 +48,23 @@ test "a pad works for as long as a finger is on it, even if the touch is cancele
   if each(true, false) { tab.finger_up() } else { tab.cancel_touch() }
   expect tab.attribute("Run", "aria-pressed") == "false"
 }
+
+test "someone who does what the hints say gets across a desert with broken branches" {
+  set_time_limit(180s)
+  tab = start_crossing("Broken Road")
+  expect tab.count(css(".chart-water")) == 5 and tab.is_visible(role(:img, "Map, 0% of the way"))
+  var leaps = 0
+  while tab.count(role(:dialog)) == 0 {
+    advice = tab.texts(css(".hints p")).join("")
+    if advice.contains("Press Space") {
+      tab.press("space")
+      leaps += 1
+    }
+
+    if advice.contains("Let go of →") { wait(300ms) } else { hold(tab, "right", 300ms) }
+  }
+
+  expect tab.is_visible("You reached the oasis") and leaps > 0
+  expect figures(tab)[1] == "{5 - tab.count(css(".chart-water"))} of 5"
+  expect tab.is_visible(role(:img, "Map, 100% of the way"))
+}

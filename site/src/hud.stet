@@ -1,6 +1,8 @@
-// What's shown over the picture during a run: the figures and the pads.
+// What's shown over the picture during a run: the figures, the hints and the pads.
 import icons { Icon }
+import ./chart { Chart }
 import ./game
+import ./hint { hint_for }
 import ./input { Control }
 import ./rules/score { tenths }
 
@@ -10,15 +12,20 @@ pub view Hud() {
   live time = seconds_text(tenths(game.run.race_ticks))
   live water = game.run.water.size
   live toppled = game.run.toppled()
+  live advice = hint_for(game.run)
 
   <header class="hud">
     <h1>{game.level.title()}</h1>
+    <Chart/>
     <dl>
       <div><dt>"Toppled"</dt><dd id="toppled">"{@toppled}"</dd></div>
       <div><dt>"Water"</dt><dd id="water">"{@water} of {game.goals.water}"</dd></div>
       <div><dt>"Par {game.goals.par_seconds} s"</dt><dd id="time">{@time}</dd></div>
     </dl>
   </header>
+  <div class="hints" role="status">
+    if @advice is some(advice) { <p class.urgent={advice.is_urgent}>{advice.words}</p> }
+  </div>
   <div class="pads">
     <div class="pad-group">
       <Pad control={:far} label="Steer far"><Icon name={icons.arrow_up}/></Pad>

@@ -1,0 +1,51 @@
+// A map of the whole course, which shows its forks and breaks and how far the runner has got.
+import ./game
+import ./rules/course { Course }
+import ./rules/domino { carries }
+
+const chart_width = 400.0
+
+fn across(course: Course, x: Int) -> F64 { chart_width * F64(x) / F64(course.length()) }
+
+// The far side is at the top.
+fn down(y: Int) -> F64 { F64(-y) / 600.0 }
+
+// An SVG path with a line for each gap that carries the wave.
+fn links(course: Course) -> Text {
+  var path = ""
+  for to in course.dominoes {
+    for before in to.behind {
+      from = course.dominoes[before]
+      if carries(from, to) {
+        path.add("M{across(course, from.x).round_to(1)} {down(from.y).round_to(1)}")
+        path.add("L{across(course, to.x).round_to(1)} {down(to.y).round_to(1)}")
+      }
+    }
+  }
+
+  path
+}
+
+pub view Chart() {
+  live path = links(game.desert.course)
+  live feet = game.run.ending?.place else game.run.feet()
+  live x = across(game.desert.course, @feet.x).clamp(0.0, chart_width).round_to(1)
+  live percent = (100.0 * @x / chart_width).to_int_clamped()
+  live water = game.run.water
+
+  <svg class="chart" viewBox="-8 -19 422 38" role="img" aria-label="Map, {@percent}% of the way">
+    <path d={@path}/>
+    for index, domino in game.desert.course.dominoes key index {
+      if domino.has_water and not @water.has(index) {
+        <circle
+          class="chart-water"
+          cx={across(game.desert.course, domino.x)}
+          cy={down(domino.y)}
+          r="3.5"
+        />
+      }
+    }
+    <circle class="chart-oasis" cx={chart_width + 5.0} cy="0" r="6"/>
+    <circle class="chart-runner" cx={@x} cy={down(@feet.y).round_to(1)} r="5"/>
+  </svg>
+}

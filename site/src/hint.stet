@@ -1,0 +1,44 @@
+// The line of advice that's shown during a run.
+import ./rules/outlook { next_dead_end, next_devil, next_fork }
+import ./rules/run { Run }
+import ./rules/runner { wobble_limit }
+import ./rules/wave { last_steering_tilt }
+
+pub table Hint | words: Str                                  | is_urgent: Bool {
+  begin        | "Hold → to tip the first domino, and run with the wave." | false
+  revive       | "Hold → to start a new wave from here."     | false
+  fork         | "Hold ↑ or ↓ to steer the teal domino, or neither to topple both ways." | false
+  break_ahead  | "The wave stops at the red domino. Get ready to leap." | false
+  devil        | "Dust devil! Hurry past, or hold ← to stall until it crosses." | false
+  leap         | "Leap! Press Space."                        | true
+  ease_off     | "Let go of → to get your balance!"          | true
+  climb        | "You’re sinking! Hold → to climb the wave." | true
+}
+
+// The most pressing comes first.
+pub fn hint_for(run: Run) -> Hint? {
+  if run.ending is not none { return none }
+  index = run.runner.index
+  dead_end = next_dead_end(run)
+  if dead_end == index { return :leap }
+  if run.runner.wobble > wobble_limit * 6 / 10 and run.runner.pace == :forward { return :ease_off }
+  if run.wave.pieces[index].sunk > 0 { return :climb }
+  if not run.has_begun() { return :begin }
+  if dead_end is not none { return :break_ahead }
+  if next_devil(run, 24_000) is not none { return :devil }
+  if next_fork(run) is some(fork) and run.wave.pieces[fork].pose.tilt < last_steering_tilt {
+    return :fork
+  }
+
+  if is_becalmed(run) { return :revive }
+  none
+}
+
+// Whether the runner is on a standing domino that no wave is about to reach.
+fn is_becalmed(run: Run) -> Bool {
+  (wave, index) = (run.wave, run.runner.index)
+  not wave.toppled.has(index)
+    and wave.course.dominoes[index].behind.all(
+      before => not wave.toppled.has(before) or wave.pieces[before].sunk > 0
+    )
+}
