@@ -44,6 +44,9 @@ button.primary { color: #2a1b3d; background: var(--gold); font-weight: 700 }
 .hud dt { color: var(--faint-ink); font-size: 0.72rem; white-space: nowrap }
 .hud dd { min-width: 3.6rem; margin: 0; font-size: 1.15rem; font-weight: 700; font-variant-numeric: tabular-nums; white-space: nowrap }
 
+.hud-buttons { display: flex; gap: 6px }
+.hud-buttons button { width: 40px; height: 40px }
+
 .chart { flex: 1; min-width: 0; height: 44px }
 .chart path { fill: none; stroke: rgb(255 246 232 / 75%); stroke-width: 2; stroke-linecap: round }
 .chart-water { fill: #4cc3ff }
@@ -74,6 +77,13 @@ dialog footer { display: flex; flex-wrap: wrap; justify-content: center; gap: 8p
 /* A result keeps to one side, so that the ending stays in view. */
 @media (min-aspect-ratio: 1) { dialog.result { margin-left: max(16px, 3vw) } }
 @media (max-aspect-ratio: 1) { dialog.result { margin-top: 12px } }
+
+.help { display: grid; gap: 8px; padding: 0; list-style: none; text-align: left }
+.help li { display: flex; flex-direction: row-reverse; justify-content: space-between; gap: 12px; margin: 0 }
+dialog kbd { color: var(--gold); border-color: var(--edge); background: none }
+dialog kbd kbd, .help kbd { min-width: 1.7rem; font: 600 0.85rem/1.5 var(--font-sans); text-align: center; white-space: nowrap }
+dl.shortcuts { text-align: left }
+dl.shortcuts dt { color: var(--faint-ink) }
 
 .goals { display: grid; grid-template-columns: repeat(3, 1fr); padding: 0; list-style: none }
 .goals li { display: grid; justify-items: center; gap: 6px; margin: 0; font-size: 0.9rem }

@@ -3,14 +3,21 @@ import ./game
 import ./hud { Hud }
 import ./input { control_for }
 import ./menu { Menu }
+import ./pause { Pause, hear_shortcut }
 import ./result { Result }
 import ./stage { Stage }
 
 fn key_down(event: KeyEvent) {
   if game.screen != :playing or event.ctrl or event.alt or event.meta { return }
-  control = control_for(event.code) else return
-  event.prevent_default()
-  game.press(event.code, control)
+  if control_for(event.code) is some(control) {
+    event.prevent_default()
+    game.press(event.code, control)
+  } else if event.key == "Escape" {
+    event.prevent_default()
+    game.pause()
+  } else {
+    hear_shortcut(event)
+  }
 }
 
 view Page() {
@@ -20,6 +27,7 @@ view Page() {
       <Menu/>
     } else {
       <Hud/>
+      if game.screen == :paused { <Pause/> }
       if game.is_over and game.run.ending is some(ending) { <Result fate={ending.fate}/> }
     }
   </main>

@@ -16,7 +16,7 @@ const tick_ms = 1000.0 / F64(ticks_per_second)
 const ending_ticks = 170
 
 // Behind the menu, the guide does the running.
-pub type Screen = menu | playing
+pub type Screen = menu | playing | paused
 
 pub var screen = if linked_level() is none { Screen.menu } else { Screen.playing }
 pub var level = linked_level() else Level.crossing(:ember_mile)
@@ -57,11 +57,29 @@ fn stand_dominoes_up() {
 
 pub fn restart() { start(@level) }
 
+pub fn pause() {
+  if @screen == :playing and @run.ending is none { @screen = :paused }
+
+  // A key that's let go in a dialog or in another window may never be reported.
+  @input = Input()
+}
+
+pub fn resume() { @screen = :playing }
+
+task pause_when_away {
+  loop {
+    await Window.wait_for(["blur", "visibilitychange"])
+    pause()
+  }
+}
+
 pub fn press(source: Str, control: Control) { @input.press(source, control) }
 
 pub fn release(source: Str) { @input.release(source) }
 
 task keep_time {
+  run while @screen != :paused
+
   var last_frame = await Window.next_frame()
   var owed_ms = 0.0
   loop {

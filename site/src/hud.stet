@@ -22,6 +22,11 @@ pub view Hud() {
       <div><dt>"Water"</dt><dd id="water">"{@water} of {game.goals.water}"</dd></div>
       <div><dt>"Par {game.goals.par_seconds} s"</dt><dd id="time">{@time}</dd></div>
     </dl>
+    <div class="hud-buttons">
+      <button class="icon" aria-label="Pause" on.click={game.pause()}>
+        <Icon name={icons.pause}/>
+      </button>
+    </div>
   </header>
   <div class="hints" role="status">
     if @advice is some(advice) { <p class.urgent={advice.is_urgent}>{advice.words}</p> }

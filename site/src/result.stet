@@ -3,6 +3,7 @@ import icons { Icon }
 import widgets/dialog
 import ./game
 import ./hud { seconds_text }
+import ./pause { hear_shortcut }
 import ./records
 import ./rules/run { Fate }
 import ./rules/score { Score }
@@ -22,7 +23,12 @@ table advice(fate: Fate) -> Str {
 }
 
 pub view Result(fate: Fate) {
-  <dialog.AlertDialog class="result" aria-label={headline(fate)} on.close={game.show_menu()}>
+  <dialog.AlertDialog
+    class="result"
+    aria-label={headline(fate)}
+    on.close={game.show_menu()}
+    on.keydown={hear_shortcut(event)}
+  >
     <p class="eyebrow">{game.level.title()}</p>
     <h2>{headline(fate)}</h2>
     if Score.of(game.run) is some(earned) {

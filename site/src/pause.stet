@@ -1,0 +1,41 @@
+// The card that's shown during a pause, and the keys that aren't for running.
+import widgets/dialog
+import widgets/shortcuts
+import ./game
+
+type Order = pause | restart
+
+const commands = [
+  shortcuts.Command { id: Order.pause, label: "Pause or resume", keys: "p" },
+  shortcuts.Command { id: Order.restart, label: "Start again", keys: "r" },
+]
+
+var listener = shortcuts.Listener()
+
+// A dialog keeps its keys to itself, so each one calls this as well as the page.
+pub fn hear_shortcut(event: KeyEvent) {
+  if event.repeat { return }
+  match @listener.press(event, commands) else return {
+    :pause => if game.screen == :paused { game.resume() } else { game.pause() }
+    :restart => game.restart()
+  }
+}
+
+pub view Pause() {
+  <dialog.Dialog aria-label="Paused" on.close={game.resume()} on.keydown={hear_shortcut(event)}>
+    <p class="eyebrow">{game.level.title()}</p>
+    <h2>"Paused"</h2>
+    <ul class="help">
+      <li><kbd>"→"</kbd>"Run, and lean out to hurry the fall"</li>
+      <li><kbd>"←"</kbd>"Hang back, to stall it"</li>
+      <li><kbd>"↑ ↓"</kbd>"Steer a teal domino into one branch"</li>
+      <li><kbd>"Space"</kbd>"Leap to the ring on the other branch"</li>
+    </ul>
+    <shortcuts.Sheet commands={commands}/>
+    <footer>
+      <button class="primary" autofocus on.click={game.resume()}>"Resume"</button>
+      <button on.click={game.restart()}>"Start again"</button>
+      <button on.click={game.show_menu()}>"Menu"</button>
+    </footer>
+  </dialog.Dialog>
+}

@@ -1,0 +1,74 @@
+import test_tabs { css, role, wait }
+import ./helpers { figures, hold, open_game, start_crossing }
+
+with test_tabs
+
+test "a pause stops the clock and the wave, and the same key resumes" {
+  tab = start_crossing()
+  key = each("p", "escape")
+  hold(tab, "right", 550ms)
+  tab.press(key)
+  wait(10s)
+  expect tab.is_visible(role(:dialog, "Paused")) and figures(tab) == ["1", "0 of 3", "0.5 s"]
+  tab.press(key)
+  wait(1s)
+  expect tab.count(role(:dialog)) == 0 and figures(tab)[0] == "2"
+}
+
+test "a key that's let go during a pause isn't still held afterward" {
+  tab = start_crossing()
+  tab.key_down("right")
+  expect tab.attribute("Run", "aria-pressed") == "true"
+  tab.click("Pause")
+  tab.key_up("right")
+  tab.click("Resume")
+  expect tab.attribute("Run", "aria-pressed") == "false"
+}
+
+test "Space is for leaping, even when the Pause button has the focus" {
+  tab = start_crossing()
+  tab.click("Pause")
+  tab.click("Resume")
+  tab.press("space")
+  expect tab.count(role(:dialog)) == 0
+}
+
+test "leaving the tab pauses a run" {
+  tab = start_crossing()
+  hold(tab, "right", 550ms)
+  tab.hide()
+  wait(5s)
+  tab.show()
+  expect tab.is_visible(role(:dialog, "Paused")) and figures(tab)[2] == "0.5 s"
+}
+
+test "R starts again from a run, a pause or a result" {
+  tab = start_crossing()
+  hold(tab, "right", 550ms)
+  match each("run", "pause", "result") {
+    "pause" => tab.press("p")
+    "result" => wait(8s)
+    else => {}
+  }
+
+  tab.press("r")
+  wait(500ms)
+  expect tab.count(role(:dialog)) == 0 and figures(tab) == ["0", "0 of 3", "0.0 s"]
+}
+
+test "there's nothing to pause or restart on the menu, and no pause over a result" {
+  tab = open_game()
+  tab.press("p")
+  tab.press("r")
+  expect tab.count(css(".menu")) == 1 and tab.count(role(:dialog)) == 0
+  tab.click("First Light")
+  hold(tab, "right", 200ms)
+  wait(8s)
+  tab.press("p")
+  expect tab.texts(css("dialog h2")) == ["Swallowed by the sand"]
+}
+
+test "nothing that's clicked or typed breaks the page" {
+  set_time_limit(120s)
+  open_game().run_random_steps(40)
+}
