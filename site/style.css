@@ -140,3 +140,30 @@ dl.shortcuts dt { color: var(--faint-ink) }
 .wild button { align-self: end }
 .wild label { color: var(--faint-ink); font-weight: 400 }
 .wild input { width: 100%; border-color: var(--edge); color: var(--ink); background: rgb(0 0 0 / 25%) }
+
+/* An upright phone has the map on a row of its own, and the pads under the thumbs. */
+@media (max-width: 640px) {
+  .hud { inset: 8px 8px auto; flex-wrap: wrap; gap: 0 8px; padding: 8px 8px 4px 14px }
+  .hud h1 { position: absolute; opacity: 0; pointer-events: none }
+  .hud dl { gap: 10px; margin: 0 auto 0 0 }
+  .chart { order: 1; flex-basis: 100%; height: 34px }
+  .hints { top: max(17%, 108px) }
+  .hints p { font-size: 1rem }
+  .pads { inset: auto 8px 12px }
+  .pad-group { flex-wrap: wrap; gap: 6px; max-width: 50% }
+  .pads button.pad { width: 68px; height: 56px; font-size: 0.7rem }
+  .pads button.pad-leap { width: 142px }
+  .pads button.pad-back, .pads button.pad-forward { width: min(84px, 21vw); height: 118px }
+  .menu { inset: 12px auto auto 50%; translate: -50% 0; gap: 10px; padding: 18px }
+}
+
+@media (max-height: 480px) {
+  .hud { top: 6px; padding-block: 2px }
+  .hints { top: 62px }
+  .hints p { padding-block: 4px; font-size: 0.95rem }
+  .menu { gap: 8px; padding: 14px 18px }
+  .menu h1 { font-size: 1.7rem }
+  .menu h1 small { display: inline; font-size: 0.7em }
+  .menu button.crossing { padding-block: 4px 7px }
+  dialog { padding-block: 12px }
+}

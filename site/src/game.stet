@@ -1,5 +1,6 @@
 // The state of the game, and the loop that moves it on.
 import router
+import ./cue { Tally, cues }
 import ./input { Control, Input }
 import ./level { Level, Seed }
 import ./picture/camera { Vector, place }
@@ -9,6 +10,7 @@ import ./rules/guide
 import ./rules/run { Run }
 import ./rules/score { Goals, Score }
 import ./rules/weight { ticks_per_second }
+import ./sound
 
 const tick_ms = 1000.0 / F64(ticks_per_second)
 
@@ -39,6 +41,7 @@ fn linked_level() -> Level? {
 pub fn start(chosen: Level) {
   @level = chosen
   @screen = :playing
+  sound.wake()
   if chosen is :wild(seed) { router.replace("?seed={seed}") } else { router.replace("/") }
   stand_dominoes_up()
 }
@@ -73,7 +76,10 @@ task pause_when_away {
   }
 }
 
-pub fn press(source: Str, control: Control) { @input.press(source, control) }
+pub fn press(source: Str, control: Control) {
+  sound.wake()
+  @input.press(source, control)
+}
 
 pub fn release(source: Str) { @input.release(source) }
 
@@ -109,7 +115,10 @@ fn demonstrate() {
 }
 
 fn play() {
+  before = Tally(@run)
   @run.advance(@input.take_controls())
+  for heard in cues(before, @run) { sound.play(heard) }
+
   if @run.ending?.tick == @run.tick and Score.of(@run) is some(earned) {
     records.save(@level, earned)
   }

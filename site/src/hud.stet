@@ -5,6 +5,7 @@ import ./game
 import ./hint { hint_for }
 import ./input { Control }
 import ./rules/score { tenths }
+import ./sound
 
 pub fn seconds_text(count: Int) -> Text { "{count / 10}.{count % 10} s" }
 
@@ -23,6 +24,14 @@ pub view Hud() {
       <div><dt>"Par {game.goals.par_seconds} s"</dt><dd id="time">{@time}</dd></div>
     </dl>
     <div class="hud-buttons">
+      <button
+        class="icon"
+        aria-label="Mute"
+        aria-pressed={sound.is_muted}
+        on.click={sound.toggle()}
+      >
+        <Icon name={if sound.is_muted { icons.volume_x } else { icons.volume_2 }}/>
+      </button>
       <button class="icon" aria-label="Pause" on.click={game.pause()}>
         <Icon name={icons.pause}/>
       </button>

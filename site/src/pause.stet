@@ -2,12 +2,14 @@
 import widgets/dialog
 import widgets/shortcuts
 import ./game
+import ./sound
 
-type Order = pause | restart
+type Order = pause | restart | mute
 
 const commands = [
   shortcuts.Command { id: Order.pause, label: "Pause or resume", keys: "p" },
   shortcuts.Command { id: Order.restart, label: "Start again", keys: "r" },
+  shortcuts.Command { id: Order.mute, label: "Sound off or on", keys: "m" },
 ]
 
 var listener = shortcuts.Listener()
@@ -18,6 +20,7 @@ pub fn hear_shortcut(event: KeyEvent) {
   match @listener.press(event, commands) else return {
     :pause => if game.screen == :paused { game.resume() } else { game.pause() }
     :restart => game.restart()
+    :mute => sound.toggle()
   }
 }
 

@@ -72,3 +72,13 @@ test "nothing that's clicked or typed breaks the page" {
   set_time_limit(120s)
   open_game().run_random_steps(40)
 }
+
+test "the sound stays off after a reload, until M turns it on" {
+  tab = start_crossing()
+  tab.click("Mute")
+  tab.reload()
+  tab.click("First Light")
+  expect tab.attribute("Mute", "aria-pressed") == "true"
+  tab.press("m")
+  expect tab.attribute("Mute", "aria-pressed") == "false"
+}

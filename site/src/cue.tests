@@ -1,0 +1,16 @@
+import ./level { Level }
+import ./rules/desert { Desert }
+import ./rules/guide
+
+test "each drop, leap and ending is heard once" {
+  var run = Run(Desert(Level.crossing(:broken_road).recipe())), heard = List<Cue>()
+  for _ in 0..6000 {
+    before = Tally(run)
+    run.advance(guide.controls(run, :steer_to_side_branch))
+    heard.append(cues(before, run))
+  }
+
+  expect heard.first() == Cue.clack(1)
+  expect heard.filter(cue => cue is not :clack(_))
+    == [:water, :water, :leap, :water, :water, :leap, :water, :fanfare]
+}
