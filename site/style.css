@@ -70,19 +70,21 @@ button.primary { color: #2a1b3d; background: var(--gold); font-weight: 700 }
 dialog { width: min(27rem, 100vw - 24px); padding: 24px; border: 1px solid var(--edge); color: var(--ink); background: var(--panel); text-align: center }
 dialog::backdrop { background: rgb(26 14 40 / 10%); backdrop-filter: none }
 dialog h2 { margin-top: 4px; font: 700 1.9rem/1.1 var(--font-heading) }
-dialog .muted { color: var(--faint-ink) }
+dialog p:not(.eyebrow) { color: var(--ink) }
+dialog p.muted { color: var(--faint-ink) }
 dialog .muted + .muted { margin-top: -12px }
 dialog footer { display: flex; flex-wrap: wrap; justify-content: center; gap: 8px }
 
 /* A result keeps to one side, so that the ending stays in view. */
-@media (min-aspect-ratio: 1) { dialog.result { margin-left: max(16px, 3vw) } }
-@media (max-aspect-ratio: 1) { dialog.result { margin-top: 12px } }
+@media (orientation: landscape) { dialog.result { margin-left: max(16px, 3vw) } }
+@media (orientation: portrait) { dialog.result { margin-top: 12px } }
 
 .help { display: grid; gap: 8px; padding: 0; list-style: none; text-align: left }
 .help li { display: flex; flex-direction: row-reverse; justify-content: space-between; gap: 12px; margin: 0 }
 dialog kbd { color: var(--gold); border-color: var(--edge); background: none }
 dialog kbd kbd, .help kbd { min-width: 1.7rem; font: 600 0.85rem/1.5 var(--font-sans); text-align: center; white-space: nowrap }
 dl.shortcuts { text-align: left }
+dl.shortcuts > div { padding-block: 4px; border: 0 }
 dl.shortcuts dt { color: var(--faint-ink) }
 
 .goals { display: grid; grid-template-columns: repeat(3, 1fr); padding: 0; list-style: none }
@@ -105,7 +107,7 @@ dl.shortcuts dt { color: var(--faint-ink) }
   box-shadow: 0 20px 60px rgb(36 22 52 / 35%);
 }
 .menu h1 { margin: 0; font-size: clamp(2.1rem, 9vw, 3.2rem); line-height: 1 }
-.menu h1 small { display: block; margin-bottom: 4px; color: var(--gold); font-size: 0.45em; font-style: italic; font-weight: 400 }
+.menu h1 small { display: block; margin-bottom: 4px; color: var(--gold); font-size: 0.45em; font-style: italic; letter-spacing: 0.01em; font-weight: 400 }
 .menu p { margin: 0; color: var(--faint-ink) }
 
 .crossings { display: grid; grid-template-columns: 1fr 1fr; gap: 8px; margin: 0; padding: 0; list-style: none }
@@ -142,7 +144,7 @@ dl.shortcuts dt { color: var(--faint-ink) }
 .wild input { width: 100%; border-color: var(--edge); color: var(--ink); background: rgb(0 0 0 / 25%) }
 
 /* An upright phone has the map on a row of its own, and the pads under the thumbs. */
-@media (max-width: 640px) {
+@media (max-width: 640px) and (orientation: portrait) {
   .hud { inset: 8px 8px auto; flex-wrap: wrap; gap: 0 8px; padding: 8px 8px 4px 14px }
   .hud h1 { position: absolute; opacity: 0; pointer-events: none }
   .hud dl { gap: 10px; margin: 0 auto 0 0 }
@@ -154,16 +156,21 @@ dl.shortcuts dt { color: var(--faint-ink) }
   .pads button.pad { width: 68px; height: 56px; font-size: 0.7rem }
   .pads button.pad-leap { width: 142px }
   .pads button.pad-back, .pads button.pad-forward { width: min(84px, 21vw); height: 118px }
+}
+
+@media (orientation: portrait) {
   .menu { inset: 12px auto auto 50%; translate: -50% 0; gap: 10px; padding: 18px }
 }
 
 @media (max-height: 480px) {
-  .hud { top: 6px; padding-block: 2px }
+  .hud { top: 6px; gap: 12px; padding-block: 2px }
+  .hud dl { gap: 8px }
   .hints { top: 62px }
   .hints p { padding-block: 4px; font-size: 0.95rem }
   .menu { gap: 8px; padding: 14px 18px }
   .menu h1 { font-size: 1.7rem }
   .menu h1 small { display: inline; font-size: 0.7em }
   .menu button.crossing { padding-block: 4px 7px }
-  dialog { padding-block: 12px }
+  dialog { padding-block: 16px }
+  dl.shortcuts { display: none }
 }

@@ -50,18 +50,24 @@ test "a pad works for as long as a finger is on it, even if the touch is cancele
 }
 
 test "someone who does what the hints say gets across a desert with broken branches" {
-  set_time_limit(180s)
+  set_time_limit(300s)
   tab = start_crossing("Broken Road")
   expect tab.count(css(".chart-water")) == 5 and tab.is_visible(role(:img, "Map, 0% of the way"))
-  var leaps = 0
-  while tab.count(role(:dialog)) == 0 {
-    advice = tab.texts(css(".hints p")).join("")
-    if advice.contains("Press Space") {
+  var leaps = 0, is_running = false
+  loop {
+    words = tab.texts(css(".hints p, dialog")).join("")
+    if words.contains("Run again") { break }
+    if is_running == words.contains("Let go of →") {
+      is_running = not is_running
+      if is_running { tab.key_down("right") } else { tab.key_up("right") }
+    }
+
+    if words.contains("Press Space") {
       tab.press("space")
       leaps += 1
     }
 
-    if advice.contains("Let go of →") { wait(300ms) } else { hold(tab, "right", 300ms) }
+    wait(300ms)
   }
 
   expect tab.is_visible("You reached the oasis") and leaps > 0

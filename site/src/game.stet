@@ -32,6 +32,8 @@ pub live is_over = @run.ending is some(ending) and @run.tick - ending.tick >= en
 // This is what the camera looks at. It trails the runner, to smooth out their steps.
 pub var focus = Vector {}
 
+var prefers_stillness = Window.matches_media("(prefers-reduced-motion: reduce)")
+
 // A wild desert has an address of its own, to send to a friend.
 fn linked_level() -> Level? {
   number = try (try router.query("seed")).to_int()
@@ -102,7 +104,8 @@ task keep_time {
 }
 
 fn tick() {
-  if @screen == :menu { demonstrate() } else { play() }
+  if @screen != :menu { play() } else if not @prefers_stillness { demonstrate() }
+
   feet = place(@run.ending?.place else @run.feet())
   @focus += (Vector { x: feet.x + 2.0, y: feet.y * 0.6 } - @focus) * 0.02
 }

@@ -3,7 +3,7 @@ import test_tabs { BrowserTab, css, open_tab, wait }
 // A small window and few frames keep the tests quick.
 pub fn open_game(address: Str = "/") -> BrowserTab {
   tab = open_tab(address)
-  tab.resize(800, 500)
+  tab.resize(660, 400)
   tab.set_frame_rate(10)
   wait(200ms)
   tab

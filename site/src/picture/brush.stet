@@ -27,7 +27,8 @@ pub fn Brush.trace(self, corners: [Pixel]) {
     if index == 0 { @pen.move_to(corner.x, corner.y) } else { @pen.line_to(corner.x, corner.y) }
   }
 
-  @pen.close_path()
+  // This is much faster than close_path, when a path has many shapes.
+  if corners.first() is some(first) { @pen.line_to(first.x, first.y) }
 }
 
 pub fn Brush.fill(self, corners: [Pixel], style: Str) {

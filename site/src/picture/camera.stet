@@ -38,13 +38,23 @@ pub fn Camera.new(focus: Vector, width: F64, height: F64, has_menu: Bool = false
   narrowness = ((1.5 - width / height) / 1.0).clamp(0.0, 1.0)
   yaw = (29.0 + 23.0 * narrowness).to_radians()
   forward = Vector { x: yaw.sin(), y: yaw.cos() }
-  menu_room = if has_menu and width > height { 0.2 } else { 0.0 }
+
+  // The runner makes way for the menu, which is at the top of an upright screen and otherwise on
+  // the left.
+  (right, down) = if not has_menu {
+    (0.0, 0.0)
+  } else if width > height {
+    (0.2, 0.0)
+  } else {
+    (0.0, 0.22)
+  }
+
   Camera {
     width,
     height,
-    horizon: height * (0.23 + 0.07 * narrowness),
+    horizon: height * (0.23 + 0.07 * narrowness + down),
     focus,
-    center: width * (0.4 - 0.08 * narrowness + menu_room),
+    center: width * (0.4 - 0.08 * narrowness + right),
     focal_length: min(height * 0.95, width * 1.6),
     eye: (focus.on_ground() - forward * distance).raised(eye_height),
     forward,

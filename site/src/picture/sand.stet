@@ -16,8 +16,8 @@ pub fn draw(brush: Brush) {
   pen.fill_rect(0, camera.horizon, camera.width, camera.height)
 
   draw_ripples(brush)
-  for band in reverse 0..7 {
-    y = 62.0 * F64(1.45).powi(band)
+  for band in reverse 0..6 {
+    y = 62.0 * F64(1.52).powi(band)
     for foot in scatter(brush, y, y * 0.55) { draw_dune(brush, foot) }
   }
 

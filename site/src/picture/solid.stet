@@ -13,6 +13,7 @@ pub fn draw(brush: Brush, faces: [Face], color: Color) {
     outline = brush.projected(corners)
     if not is_counterclockwise(outline) { continue }
     brush.fill(outline, brush.paint(color, corners[0], sunlight: face.sunlight))
+    if outline[0].scale < 7.0 { continue }
 
     // A slightly darker edge tells one domino from the next, and closes the seams between faces.
     brush.pen.stroke_style = brush.paint(color, corners[0], sunlight: face.sunlight - 0.2)
