@@ -105,9 +105,14 @@ task keep_time {
 
 fn tick() {
   if @screen != :menu { play() } else if not @prefers_stillness { demonstrate() }
+  follow_runner()
+}
 
+// The camera slides back from the oasis, to make room for the result.
+fn follow_runner() {
   feet = place(@run.ending?.place else @run.feet())
-  @focus += (Vector { x: feet.x + 2.0, y: feet.y * 0.6 } - @focus) * 0.02
+  lead = if @run.ending?.fate == :arrived and @screen == :playing { -3.0 } else { 2.0 }
+  @focus += (Vector { x: feet.x + lead, y: feet.y * 0.6 } - @focus) * 0.02
 }
 
 fn demonstrate() {

@@ -19,9 +19,9 @@ pub view Hud() {
     <h1>{game.level.title()}</h1>
     <Chart/>
     <dl>
-      <div><dt>"Toppled"</dt><dd id="toppled">"{@toppled}"</dd></div>
-      <div><dt>"Water"</dt><dd id="water">"{@water} of {game.goals.water}"</dd></div>
-      <div><dt>"Par {game.goals.par_seconds} s"</dt><dd id="time">{@time}</dd></div>
+      <div><dt>"Toppled"</dt><dd>"{@toppled}"</dd></div>
+      <div><dt>"Water"</dt><dd>"{@water} of {game.goals.water}"</dd></div>
+      <div><dt>"Par {game.goals.par_seconds} s"</dt><dd>{@time}</dd></div>
     </dl>
     <div class="hud-buttons">
       <button

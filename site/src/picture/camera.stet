@@ -35,7 +35,7 @@ pub type Camera {
 
 // A narrow screen looks more nearly along the row, so that it shows as much of what's coming.
 pub fn Camera.new(focus: Vector, width: F64, height: F64, has_menu: Bool = false) -> Camera {
-  narrowness = ((1.5 - width / height) / 1.0).clamp(0.0, 1.0)
+  narrowness = (1.5 - width / height).clamp(0.0, 1.0)
   yaw = (29.0 + 23.0 * narrowness).to_radians()
   forward = Vector { x: yaw.sin(), y: yaw.cos() }
 

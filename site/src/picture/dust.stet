@@ -29,7 +29,8 @@ pub fn draw_track(brush: Brush, devil: Devil) {
 
 pub fn draw_devil(brush: Brush, foot: Vector) {
   pen = brush.pen
-  dark = brush.hazy(rgb(brush.hour.sand).mixed(rgb(brush.hour.shade), 0.75), foot)
+  body = if brush.hour == :night { 0x9aa4d8 } else { brush.hour.shade }
+  murk = brush.hazy(rgb(brush.hour.sand).mixed(rgb(body), 0.75), foot)
   pale = brush.hazy(rgb(brush.hour.sand).mixed(rgb(brush.hour.glow), 0.75), foot)
   for ring in 0..32 {
     share = F64(ring) / 31.0
@@ -38,7 +39,7 @@ pub fn draw_devil(brush: Brush, foot: Vector) {
     width = (0.6 + 2.3 * share.pow(1.2)) * at.scale
     pen.begin_path()
     pen.ellipse(at.x, at.y, width, width * 0.3, 0, 0, tau)
-    pen.fill_style = dark.css(alpha: 0.34)
+    pen.fill_style = murk.css(alpha: 0.34)
     pen.fill()
 
     turn = brush.seconds * 11.0 + F64(ring) * 2.1

@@ -1,5 +1,6 @@
 // Draws the runner, both on the dominoes and after the run has ended.
 import browser
+import math { tau }
 import ../rules/run { Ending, Run }
 import ../rules/weight { ticks_per_second }
 import ./brush { Brush }
@@ -41,7 +42,7 @@ fn aftermath(run: Run, ending: Ending, seconds: F64) -> Figure {
       Figure {
         feet: Vector { x: start.x + 2.0 * share, y: start.y - 4.5 * share, z },
         stance: waving,
-        turn: 6.28 * share,
+        turn: tau * share,
       }
     }
     :swallowed => Figure { feet: start.raised(-1.5 * since), stance: waving }

@@ -21,11 +21,11 @@ fn channel(value: F64) -> Int { value.round().to_int_clamped(0, 255) }
 pub table Hour | zenith: Int | haze: Int | sand: Int | shade: Int | glow: Int | sun_height: F64
     | shadow_length: F64 {
   dawn      | 0x5c6fb1 | 0xffd3a8 | 0xe8a06c | 0x7a4a6b | 0xfff0dc | 0.30 | 1.15
-  morning   | 0x3f93d2 | 0xfbe9c8 | 0xecb571 | 0x86566a | 0xfffaee | 0.55 | 0.80
-  noon      | 0x2a86cf | 0xf4f0dc | 0xf0c67e | 0x8f6660 | 0xffffff | 0.80 | 0.45
-  afternoon | 0x4a8fa8 | 0xffdc9a | 0xe39a4e | 0x7d4444 | 0xfff3d2 | 0.48 | 0.90
+  morning   | 0x3f93d2 | 0xfbe9c8 | 0xecb571 | 0x86566a | 0xfffaee | 0.44 | 0.80
+  noon      | 0x2a86cf | 0xf4f0dc | 0xf0c67e | 0x8f6660 | 0xffffff | 0.52 | 0.45
+  afternoon | 0x4a8fa8 | 0xffdc9a | 0xe39a4e | 0x7d4444 | 0xfff3d2 | 0.38 | 0.90
   sunset    | 0x4a2f74 | 0xff9f62 | 0xc9683f | 0x4c2450 | 0xffd9b4 | 0.16 | 1.40
-  night     | 0x0a1033 | 0x42518f | 0x3d4479 | 0x12153a | 0xccd8ff | 0.62 | 0.75
+  night     | 0x0a1033 | 0x42518f | 0x3d4479 | 0x12153a | 0xccd8ff | 0.44 | 0.75
 }
 
 // What a color looks like at this hour. `sunlight` is 1 on a face that's fully lit.

@@ -1,9 +1,10 @@
 // Puts the picture together, from the back to the front.
 import browser
+import ../rules/contact { widest_veer }
 import ../rules/course { Course }
 import ../rules/desert { Desert }
 import ../rules/run { Run }
-import ../rules/wave { buried_depth }
+import ../rules/wave { Wave, buried_depth, last_steering_tilt }
 import ./brush { Brush }
 import ./camera { Vector }
 import ./dust
@@ -49,16 +50,7 @@ pub fn draw(brush: Brush, desert: Desert, run: Run) {
 fn props_in_view(brush: Brush, desert: Desert, run: Run) -> List<Prop> {
   var props = List<Prop>()
   for index, piece in run.wave.pieces {
-    tile = Tile(run.wave, index)
-    layer = if desert.course.dominoes[index].lane.opposite() is none {
-      0
-    } else {
-      side_of(tile.pivot)
-    }
-
-    if not piece.is_buried() {
-      props.push(Prop { shape: :tile(tile), foot: tile.pivot.on_ground(), layer })
-    }
+    if not piece.is_buried() { props.push(tile_prop(run.wave, index)) }
   }
 
   for spot in desert.rocks {
@@ -76,17 +68,35 @@ fn props_in_view(brush: Brush, desert: Desert, run: Run) -> List<Prop> {
 
   props.retain(prop => brush.camera.sees(prop.foot, 16.0))
   props.sort_by(
-    prop => (-last_trunk_x(desert.course, prop.foot), -prop.layer, -prop.foot.x.to_int_clamped())
+    prop => (-stretch_of(desert.course, prop.foot), -prop.layer, -prop.foot.x.to_int_clamped())
   )
   props
+}
+
+fn tile_prop(wave: Wave, index: Int) -> Prop {
+  tile = Tile(wave, index)
+  foot = tile.pivot.on_ground()
+  if wave.course.dominoes[index].lane.opposite() is not none {
+    return Prop { shape: :tile(tile), foot, layer: side_of(foot) }
+  }
+
+  // A fork that has been steered far comes down behind the near branch, as if it were in the far
+  // one.
+  pose = wave.pieces[index].pose
+  if pose.veer > widest_veer / 2 and pose.tilt > last_steering_tilt {
+    return Prop { shape: :tile(tile), foot: foot + Vector { x: 1.0 }, layer: 1 }
+  }
+
+  Prop { shape: :tile(tile), foot }
 }
 
 fn side_of(foot: Vector) -> Int {
   if foot.y > 0.0 { 1 } else { -1 }
 }
 
-// This is the same for everything between a fork and its meeting, and is just past the fork.
-fn last_trunk_x(course: Course, foot: Vector) -> Int {
+// How far along the course something is. All that's between a fork and its meeting counts as being
+// just past the fork.
+fn stretch_of(course: Course, foot: Vector) -> Int {
   x = (foot.x * 1000.0).round().to_int_clamped()
   trunk = course.dominoes.last_where(domino => domino.x <= x and domino.lane.opposite() is none)
     else return x

@@ -45,7 +45,7 @@ pub fn Run.advance(edit self, controls: Controls) {
         and controls.pace != :back)
   }
 
-  // However they try, the runner can't get from one standing domino to the next in its row.
+  // The only way from one standing domino to another is a leap to the other branch.
   claim if not (old @wave.toppled).has(old @runner.index)
       and not (old @wave.toppled).has(@runner.index) {
     @runner.index == old @runner.index or can_leap(old @wave, old @runner.index, @runner.index)
