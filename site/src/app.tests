@@ -74,3 +74,14 @@ test "someone who does what the hints say gets across a desert with broken branc
   expect figures(tab)[1] == "{5 - tab.count(css(".chart-water"))} of 5"
   expect tab.is_visible(role(:img, "Map, 100% of the way"))
 }
+
+test "holding ↑ sends the wave down the far branch alone, where the last drop is" {
+  set_time_limit(120s)
+  tab = start_crossing()
+  tab.key_down("up")
+  run_with_rests(tab)
+
+  // The near branch has 13 dominoes, and they're left standing.
+  expect tab.texts(css("#tally")) == ["30 of 43 dominoes toppled"]
+  expect figures(tab)[1] == "3 of 3" and tab.count(role(:img, "Won")) == 3
+}

@@ -60,3 +60,34 @@ test "a dead end is seen two dominoes before the runner gets to it" {
   course = run.wave.course
   expect next_dead_end(run) == course.ahead_of(course.ahead_of(run.runner.index)[0])[0]
 }
+
+test "whatever a player does partway through, the run can be played on to an ending" (
+  seed: u32,
+  seconds: u8,
+  whims: List<(Controls, u8)>,
+) {
+  var run = Run(Desert(Recipe { seed, forks: 1, has_devils: true }))
+  for _ in 0..Int(seconds % 16) * 120 { run.advance(controls(run, :topple_both)) }
+
+  for (whim, ticks) in whims {
+    for _ in 0..ticks { run.advance(whim) }
+  }
+
+  play(edit run, :steer_to_side_branch)
+  expect run.ending is not none
+}
+
+test "a runner who never hangs back is sometimes caught by a devil" {
+  var caught = 0
+  for seed in 0..10 {
+    var run = Run(Desert(Recipe { seed: u32(seed), forks: 3, has_devils: true }))
+    while run.ending is none {
+      wise = controls(run, :steer_to_sure_branch)
+      run.advance(if wise.pace == :back { Controls { pace: :forward } } else { wise })
+    }
+
+    if run.ending?.fate == :blown_away { caught += 1 }
+  }
+
+  expect 3 <= caught <= 9
+}
