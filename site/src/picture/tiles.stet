@@ -74,15 +74,13 @@ pub fn Tile.faces(self) -> List<Face> {
 // The back catches more light as it turns toward the sky.
 fn Tile.back_light(self) -> F64 { 0.74 + 0.2 * @back.z / meters(thickness) }
 
-pub fn draw(brush: Brush, wave: Wave, tile: Tile) {
-  glaze = if wave.course.dominoes[tile.index].lane == :fork {
-    Glaze.teal
-  } else if is_dead_end(wave, tile.index) {
-    Glaze.red
-  } else {
-    Glaze.ivory
-  }
+fn glaze_of(wave: Wave, index: Int) -> Glaze {
+  if wave.course.dominoes[index].lane == :fork { return :teal }
+  if is_dead_end(wave, index) { :red } else { :ivory }
+}
 
+pub fn draw(brush: Brush, wave: Wave, tile: Tile) {
+  glaze = glaze_of(wave, tile.index)
   faces = tile.faces()
   solid.draw(brush, faces, rgb(glaze.body))
   shows_back = solid.is_counterclockwise(brush.projected(faces[0].corners))

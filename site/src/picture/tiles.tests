@@ -1,3 +1,4 @@
+import ../rules/course { Beside, Course, Rank, Slab }
 import ../rules/desert { Desert, Recipe }
 import ../rules/footing { point_on }
 import ../rules/wave { Load }
@@ -13,4 +14,13 @@ test "a domino is drawn where the rules have it, as it falls, veers and sinks" {
   }
 
   expect wave.pieces[fork].sunk > 0 and wave.pieces[fork].pose.veer > 0
+}
+
+test "a fork is teal, and only the domino before a break is red" {
+  near = Slab { y: -3300, lane: :near }
+  whole = Rank { main: near, beside: Beside.slab(Slab { y: 3300, lane: :far }) }
+  broken = Rank { main: near, beside: :rubble(3300) }
+  wave = Wave(Course([Rank { main: Slab { width: 5000, lane: :fork } }, whole, broken, whole]))
+  expect List.filled_by(7, index => glaze_of(wave, index))
+    == [:ivory, :teal, :red, :ivory, :ivory, :ivory, :ivory]
 }
