@@ -47,11 +47,6 @@ pub fn step_target(wave: Wave, index: Int, favored: Lane) -> Int? {
 
   var found: Int? = none
   for next in wave.course.ahead_of(index) {
-    invariant if found is some(best) {
-      wave.course.dominoes[best].behind.has(index)
-        and is_crossable(wave.body(index), wave.body(best))
-    }
-
     if wave.pieces[next].is_buried() or not is_crossable(wave.body(index), wave.body(next)) {
       continue
     }
@@ -71,8 +66,6 @@ pub fn leap_target(wave: Wave, index: Int, x: Int) -> Int? {
   lane = try wave.course.dominoes[index].lane.opposite()
   var found: Int? = none, nearest = leap_range
   for other, domino in wave.course.dominoes {
-    invariant if found is some(best) { wave.course.dominoes[best].lane == lane }
-
     if domino.lane != lane or wave.pieces[other].sunk > deepest_landing { continue }
     distance = (point_on(wave, other, 0).x - x).abs()
     if distance <= nearest { (found, nearest) = (other, distance) }

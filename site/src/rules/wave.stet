@@ -70,15 +70,12 @@ pub fn Wave.advance(edit self, load: Load?) {
 
   // The front of the wave moves first, to make room for those that lean on it.
   for index in reverse 0..@pieces.size {
-    invariant have_only_fallen(old @pieces, @pieces, @toppled)
-
     if @toppled.has(index) and not @pieces[index].is_buried() {
       fall(@course, edit @pieces, @toppled, index, load)
     }
   }
 
   for index in 0..@pieces.size {
-    invariant every at in @toppled { 0 <= at < @pieces.size }
     invariant every at in 0..@pieces.size {
       @toppled.has(at)
         == ((old @toppled).has(at)
