@@ -70,3 +70,5 @@ view Pad(control: Control, label: Str, children: view()) {
     <span>{label}</span>
   </button>
 }
+
+expect seconds_text(5) == "0.5 s" and seconds_text(1234) == "123.4 s"

@@ -33,6 +33,7 @@ test "an arrival is remembered after a reload, and a failure changes nothing" {
   tab.reload()
   expect tab.texts(css(".crossing small"))[..3] == ["Best {time}", "Start here", "3 forks"]
   expect tab.count(role(:img, "2 of 3 stars")) == 1 and tab.is_focused("Broken Road")
+  expect tab.count(css(".star.won")) == 2
 }
 
 test "a slower run keeps the best time and water, and adds what it did better" {

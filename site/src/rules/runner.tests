@@ -71,3 +71,17 @@ test "a leap that's asked for just before landing is made on landing" {
   runner.hold(wave, Controls {}, 26)
   expect runner.index == 4
 }
+
+test "a branch that has sunk can't be leapt to or stepped onto" {
+  var wave = forked_row()
+  for _ in 0..1500 { wave.advance(Load { index: 2, weight: 15 }) }
+
+  expect wave.pieces[2].is_buried() and wave.pieces[4].is_buried()
+  expect Runner { index: 5 }.leap_target(wave) is none
+
+  // The fork is steered toward the sunken branch, so it misses the other.
+  for _ in 0..1500 {
+    wave.advance(Load { index: 1, weight: 15, steer: 1 })
+    if wave.pieces[1].pose.veer > 900 { expect step_target(wave, 1, :far) is none }
+  }
+}

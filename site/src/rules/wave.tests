@@ -91,3 +91,9 @@ test "one nudge takes the wave to the end, and spares just what's beyond a break
 
   expect wave.pieces[wave.course.last()].is_buried()
 }
+
+test "only a fork can be steered" {
+  var wave = straight_row(2)
+  wave.play(1, Load { index: 0, weight: 15, steer: 1 })
+  expect wave.pieces[0].pose.tilt > 0 and wave.pieces[0].pose.veer == 0
+}
