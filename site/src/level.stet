@@ -31,6 +31,10 @@ pub fn Level.key(self) -> Text {
   }
 }
 
+pub proof fn no_two_levels_share_a_record(one: Level, other: Level) {
+  claim (one.key() == other.key()) == (one == other)
+}
+
 pub fn Level.hour(self) -> Hour {
   match self {
     :crossing(crossing) => crossing.hour
@@ -39,6 +43,11 @@ pub fn Level.hour(self) -> Hour {
 }
 
 pub fn Level.recipe(self) -> Recipe {
+  // Links to wild deserts have been shared, so this has to stay as it is for every seed.
+  claim if self is :wild(seed) {
+    result.seed == seed and result.forks == 3 and result.widest_spacing == 62 and result.has_devils
+  }
+
   match self {
     :crossing(crossing) => Recipe {
       seed: crossing.seed,

@@ -1,4 +1,7 @@
+import codec
+import sha256 { sha256 }
 import ./rules/desert { Desert }
+import ./rules/domino { Domino }
 import ./rules/guide
 import ./rules/run { Run }
 import ./rules/runner { Controls, wobble_limit }
@@ -43,3 +46,47 @@ test "the crossings bring in one trouble at a time" {
 
 expect Level.crossing(:first_light).next() == Level.crossing(:broken_road)
 expect Level.crossing(:moon_run).next() is none and Level.wild(5).next() is none
+
+// Everything that a seed decides about some deserts, boiled down to a few digits.
+fn fingerprint(levels: [Level]) -> Text {
+  var text = ""
+  for level in levels {
+    Desert { course, rocks, rubble, devils } = Desert(level.recipe())
+    for Domino { x, y, height, width, lane, behind, has_water } in course.dominoes {
+      text.add("{x} {y} {height} {width} {lane.name} {has_water} ")
+      for before in behind { text.add("{before} ") }
+    }
+
+    for rock in rocks { text.add("rock {rock.x} {rock.y} {rock.radius} ") }
+    for heap in rubble { text.add("rubble {heap.x} {heap.y} {heap.radius} ") }
+    for devil in devils { text.add("devil {devil.x} {devil.y} {devil.head_start} ") }
+    text.add("par {Goals(course).par_seconds} at {level.hour().name} ")
+  }
+
+  codec.hex(sha256(text)[..6])
+}
+
+// Records and shared links depend on these. If one fails, undo the change to the desert and leave
+// the fingerprint alone. A new kind of desert needs an address and a record of its own.
+test "each crossing is the desert that it has always been" {
+  expect Crossing.all.map(crossing => fingerprint([Level.crossing(crossing)])) == [
+    "e565b5d1cc25",
+    "1e4419669960",
+    "1ccfd179ef35",
+    "ec62188a4efc",
+    "2c114ffb417a",
+    "d49258288a78",
+  ]
+}
+
+test "a seed gives the wild desert that it always has" {
+  expect fingerprint([Level.wild(4021)]) == "d6321f15b3e8"
+  expect fingerprint([Level.wild(999_999)]) == "fee502b1699e"
+  expect fingerprint(List.filled_by(500, at => Level.wild(1 + at * 1999))) == "d2e491a7cb42"
+}
+
+test "records are found under the names that they were saved with" {
+  expect Crossing.all.map(crossing => Level.crossing(crossing).key())
+    == ["first_light", "broken_road", "devils_noon", "long_strides", "ember_mile", "moon_run"]
+  expect Level.wild(999_999).key() == "wild_999999"
+}

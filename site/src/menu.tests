@@ -52,7 +52,30 @@ test "a wild desert has an address that opens it again" {
   tab.type(seed_field, "4021")
   tab.click("Cross it")
   expect tab.address() == "/?seed=4021"
-  expect open_game("/?seed=4021").texts(css("h1")) == ["Wild desert 4021"]
+  linked = open_game("/?seed=4021")
+  expect linked.texts(css("h1")) == ["Wild desert 4021"]
+  expect linked.attribute(css(".chart path"), "d") == tab.attribute(css(".chart path"), "d")
+  expect linked.is_visible("Par 61 s") and figures(linked) == ["0", "0 of 7", "0.0 s"]
+}
+
+test "each wild desert shows its own record, or none" {
+  (seed, dominoes, best) = each(
+    (4021, 109, "Your best: 60.1 s, 90 toppled"),
+    (4022, 107, "Your best: 70.2 s, 80 toppled"),
+    (9, 102, ""),
+  )
+  tab = open_game("/?seed={seed}")
+  tab.store(
+    :local,
+    "records",
+    `{"best":{"wild_4021":{"tenths":601,"water":7,"toppled":90},`
+      + `"wild_4022":{"tenths":702,"water":1,"toppled":80},`
+      + `"first_light":{"tenths":150,"water":3,"toppled":30}}}`,
+  )
+  hold(tab, "right", 200ms)
+  wait(8s)
+  expect tab.texts(css("#tally")) == ["{figures(tab)[0]} of {dominoes} dominoes toppled"]
+  expect tab.texts(css("#best")).join("") == best
 }
 
 test "a seed that isn't one starts nothing, whether it's typed or in the address" {

@@ -9,9 +9,16 @@ Records is Json
 
 live saved = storage.slot("records", Records {})
 
-pub fn best(level: Level) -> Score? { copy @saved.value.best.get(level.key()) }
+pub fn best(level: Level) -> Score? { @saved.value.of_level(level) }
 
-pub fn save(level: Level, latest: Score) {
-  key = level.key()
-  @saved.change(it => it.best[key] = latest.best_with(it.best.get(key) else latest))
+pub fn save(level: Level, latest: Score) { @saved.change(it => it.add(level, latest)) }
+
+fn Records.of_level(self, level: Level) -> Score? { copy @best.get(level.key()) }
+
+fn Records.add(edit self, level: Level, latest: Score) {
+  // A score goes into its own level's record, and into no other.
+  claim @of_level(level) == latest.best_with(old @of_level(level) else latest)
+  claim every other: Level { other == level or @of_level(other) == (old self).of_level(other) }
+
+  @best[level.key()] = latest.best_with(@of_level(level) else latest)
 }
