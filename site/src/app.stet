@@ -4,8 +4,12 @@ import ./hud { Hud }
 import ./input { control_for }
 import ./menu { Menu }
 import ./pause { Pause, hear_shortcut }
+import ./records
 import ./result { Result }
 import ./stage { Stage }
+
+// Nothing but the player's own run can set a record.
+claim never uses records.save except [game.play]
 
 fn key_down(event: KeyEvent) {
   if game.screen != :playing or event.ctrl or event.alt or event.meta { return }

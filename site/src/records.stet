@@ -18,7 +18,9 @@ fn Records.of_level(self, level: Level) -> Score? { copy @best.get(level.key()) 
 fn Records.add(edit self, level: Level, latest: Score) {
   // A score goes into its own level's record, and into no other.
   claim @of_level(level) == latest.best_with(old @of_level(level) else latest)
-  claim every other: Level { other == level or @of_level(other) == (old self).of_level(other) }
+  claim every other: Level {
+    other == level or @of_level(other) == (old self).of_level(other)
+  }
 
   @best[level.key()] = latest.best_with(@of_level(level) else latest)
 }

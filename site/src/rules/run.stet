@@ -31,8 +31,15 @@ pub type Run {
   pub readonly water: Set<Int> = Set(),
   pub readonly ending: Ending? = none,
 }
+  claim @race_ticks >= 0
+  claim if @ending is some(ending) { 0 <= ending.toppled <= @wave.toppled.size }
 
-pub fn Run.new(desert: Desert) -> Run { Run { wave: Wave(desert.course), devils: desert.devils } }
+pub fn Run.new(desert: Desert) -> Run {
+  claim result.toppled() == 0 and result.water.size == 0 and result.race_ticks == 0
+  claim result.ending is none
+
+  Run { wave: Wave(desert.course), devils: desert.devils }
+}
 
 pub fn Run.advance(edit self, controls: Controls) {
   // A domino starts to fall only if a neighbor pushes it, or the runner is standing on it.
@@ -50,6 +57,10 @@ pub fn Run.advance(edit self, controls: Controls) {
       and not (old @wave.toppled).has(@runner.index) {
     @runner.index == old @runner.index or can_leap(old @wave, old @runner.index, @runner.index)
   }
+
+  // The count is of the dominoes that have toppled, up to and including the tick of the ending.
+  claim @toppled() == if old @ending is none { @wave.toppled.size } else { old @toppled() }
+  claim every index in old @wave.toppled { @wave.toppled.has(index) }
 
   // Once a run has ended, its result never changes.
   claim if old @ending is not none {
@@ -91,4 +102,14 @@ pub fn Run.has_begun(self) -> Bool { @wave.toppled.size > 0 }
 
 pub fn Run.feet(self) -> Point { @runner.feet(@wave) }
 
-pub fn Run.toppled(self) -> Int { @ending?.toppled else @wave.toppled.size }
+// This is the count that's shown and saved.
+pub fn Run.toppled(self) -> Int {
+  claim result == if @ending is some(ending) { ending.toppled } else { @wave.toppled.size }
+
+  // Nobody is credited with more dominoes than there are.
+  claim 0 <= result <= @wave.course.dominoes.size by {
+    pigeonhole_in_range(@wave.toppled.keys(), index => index, 0, @wave.pieces.size)
+  }
+
+  @ending?.toppled else @wave.toppled.size
+}

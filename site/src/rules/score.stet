@@ -13,6 +13,11 @@ pub Score is Json
 
 pub fn Score.of(run: Run) -> Score? {
   claim (result is not none) == (run.ending?.fate == :arrived)
+  claim if result is some(score) {
+    score.toppled == run.ending?.toppled
+      and score.water == run.water.size
+      and 12 * score.tenths <= run.race_ticks < 12 * (score.tenths + 1)
+  }
 
   if run.ending?.fate != :arrived { return none }
   Score { tenths: tenths(run.race_ticks), water: run.water.size, toppled: run.toppled() }
@@ -22,6 +27,12 @@ pub fn tenths(ticks: Int) -> Int { ticks * 10 / ticks_per_second }
 
 // The best of each figure, which needn't all come from one run.
 pub fn Score.best_with(self, other: Score) -> Score {
+  // No figure gets worse, and each is one that a run really earned.
+  claim result.tenths <= min(@tenths, other.tenths) and [@tenths, other.tenths].has(result.tenths)
+  claim result.water >= max(@water, other.water) and [@water, other.water].has(result.water)
+  claim result.toppled >= max(@toppled, other.toppled)
+    and [@toppled, other.toppled].has(result.toppled)
+
   Score {
     tenths: min(@tenths, other.tenths),
     water: max(@water, other.water),
