@@ -104,3 +104,8 @@ pub fn Course.ahead_of(self, index: Int) -> List<Int> {
 
   found
 }
+
+// Whether two dominoes on branches have none of the trunk between them.
+pub fn Course.share_a_fork(self, one: Int, other: Int) -> Bool {
+  @dominoes[min(one, other)..max(one, other)].all(domino => domino.lane.opposite() is not none)
+}

@@ -57,18 +57,51 @@ pub fn step_target(wave: Wave, index: Int, favored: Lane) -> Int? {
   found
 }
 
+// Whether someone who's at `x` on domino `from` may leap to `to`. The limits are spelled out, so
+// that a change to the code's constants has to be made here as well.
+pub spec fn can_leap(wave: Wave, from: Int, x: Int, to: Int) -> Bool {
+  dominoes = wave.course.dominoes
+  lanes = (dominoes[from].lane, dominoes[to].lane)
+  (lanes is (:far, :near) | (:near, :far))
+    and (every between in min(from, to)..max(from, to) { dominoes[between].lane is :far | :near })
+    and leap_length(wave, x, to) <= 7000
+    and wave.pieces[to].sunk <= 900
+}
+
+spec fn leap_length(wave: Wave, x: Int, to: Int) -> Int { (point_on(wave, to, 0).x - x).abs() }
+
 // The nearest domino on the other branch, for someone who's at `x` on domino `index`.
 pub fn leap_target(wave: Wave, index: Int, x: Int) -> Int? {
-  claim if result is some(other) {
-    wave.course.dominoes[index].lane.opposite() == wave.course.dominoes[other].lane
+  claim if result is some(found) {
+    0 <= found < wave.pieces.size and can_leap(wave, index, x, found)
+  }
+
+  // No leap is refused while there's somewhere to land, and none is longer than it needs to be.
+  claim every other in 0..wave.pieces.size {
+    if can_leap(wave, index, x, other) {
+      result is some(found) and leap_length(wave, x, found) <= leap_length(wave, x, other)
+    }
   }
 
   lane = try wave.course.dominoes[index].lane.opposite()
   var found: Int? = none, nearest = leap_range
   for other, domino in wave.course.dominoes {
+    invariant if found is some(best) {
+      0 <= best < other and can_leap(wave, index, x, best) and nearest == leap_length(wave, x, best)
+    } else {
+      nearest == leap_range
+    }
+
+    invariant every seen in 0..other {
+      not can_leap(wave, index, x, seen)
+        or (found is not none and nearest <= leap_length(wave, x, seen))
+    }
+
     if domino.lane != lane or wave.pieces[other].sunk > deepest_landing { continue }
     distance = (point_on(wave, other, 0).x - x).abs()
-    if distance <= nearest { (found, nearest) = (other, distance) }
+    if distance <= nearest and wave.course.share_a_fork(index, other) {
+      (found, nearest) = (other, distance)
+    }
   }
 
   found

@@ -2,8 +2,8 @@
 import ./angle { degree }
 import ./desert { Desert }
 import ./devil { Devil }
-import ./footing { Point }
-import ./runner { Controls, Runner, can_leap, wobble_limit }
+import ./footing { Point, can_leap }
+import ./runner { Controls, Runner, can_move, wobble_limit }
 import ./wave { Wave, is_pushed }
 
 // Water hangs just above a standing domino, so it's out of reach once that leans further than this.
@@ -52,10 +52,13 @@ pub fn Run.advance(edit self, controls: Controls) {
         and controls.pace != :back)
   }
 
+  claim can_move(old @wave, old @runner, @runner.index)
+
   // The only way from one standing domino to another is a leap to the other branch.
   claim if not (old @wave.toppled).has(old @runner.index)
       and not (old @wave.toppled).has(@runner.index) {
-    @runner.index == old @runner.index or can_leap(old @wave, old @runner.index, @runner.index)
+    @runner.index == old @runner.index
+      or can_leap(old @wave, old @runner.index, old @feet().x, @runner.index)
   }
 
   // The count is of the dominoes that have toppled, up to and including the tick of the ending.

@@ -1,7 +1,7 @@
 // The runner, who crosses the tops of the dominoes and whose weight they feel.
 import ./contact { is_crossable }
 import ./domino { Lane, thickness }
-import ./footing { Point, landing, leap_target, point_on, step_target, toe }
+import ./footing { Point, can_leap, landing, leap_target, point_on, step_target, toe }
 import ./wave { Load, Steer, Wave }
 
 pub type Pace = back | still | forward
@@ -40,9 +40,12 @@ pub data Runner {
 
 pub fn Runner.advance(edit self, wave: Wave, controls: Controls) {
   // The only ways off a domino are a step to a neighbor that's in reach, and a leap across.
-  claim @index == old @index
-    or can_step(wave, old @index, @index)
-    or can_leap(wave, old @index, @index)
+  claim can_move(wave, old self, @index)
+
+  // A leap that's asked for on foot is made at once, if there's somewhere to land.
+  claim if controls.leap and old @flight is none and (old self).leap_target(wave) is some(other) {
+    @index == other and @flight?.jump == :leap
+  }
 
   @listen(controls)
   if edit @flight is some(flight) {
@@ -58,12 +61,15 @@ pub fn Runner.advance(edit self, wave: Wave, controls: Controls) {
   @wobble = (@wobble + @wobble_change()).clamp(0, wobble_limit)
 }
 
-pub spec fn can_step(wave: Wave, from: Int, to: Int) -> Bool {
-  wave.course.dominoes[to].behind.has(from) and is_crossable(wave.body(from), wave.body(to))
+pub spec fn can_move(wave: Wave, runner: Runner, to: Int) -> Bool {
+  to == runner.index
+    or (runner.flight is none
+      and (can_step(wave, runner.index, to)
+        or can_leap(wave, runner.index, runner.feet(wave).x, to)))
 }
 
-pub spec fn can_leap(wave: Wave, from: Int, to: Int) -> Bool {
-  wave.course.dominoes[from].lane.opposite() == wave.course.dominoes[to].lane
+spec fn can_step(wave: Wave, from: Int, to: Int) -> Bool {
+  wave.course.dominoes[to].behind.has(from) and is_crossable(wave.body(from), wave.body(to))
 }
 
 fn Runner.listen(edit self, controls: Controls) {

@@ -64,6 +64,22 @@ test "there's nowhere to leap to from the trunk" {
   expect runner.flight is none
 }
 
+test "a leap reaches 7 m along the other branch, and no further" {
+  wave = forked_row()
+
+  // The heels of the far branch are at 8300 and 13100.
+  expect [1299, 1300, 10_699, 10_701, 20_100, 20_101].map(x => leap_target(wave, 3, x))
+    == [none, 2, 2, 4, 4, none]
+}
+
+test "a leap doesn't land at another fork, even one that's in range" {
+  fork = Rank { spacing: 40, main: Slab { lane: :fork } }
+  (far, near) = (Slab { lane: :far }, Slab { lane: :near })
+  wave = Wave(Course([fork, Rank { main: near }, fork, Rank { spacing: 40, main: far }]))
+  expect leap_target(wave, 2, point_on(wave, 4, 0).x) is none
+  expect leap_target(wave, 4, point_on(wave, 2, 0).x) is none
+}
+
 test "a leap that's asked for just before landing is made on landing" {
   wave = forked_row()
   var runner = Runner { index: 5, flight: Flight { jump: :step, from: point_on(wave, 3, 0) } }
