@@ -3,7 +3,7 @@ import ./angle { degree, right_angle, sweep }
 import ./contact { Body, Pose, clearance, touches, widest_veer }
 import ./course { Course }
 import ./domino { Domino }
-import ./weight { Spin, Weight, next_spin }
+import ./weight { Spin, Weight, creep, next_spin }
 
 // A fork can be steered until just before it could meet a branch.
 pub const last_steering_tilt = 22 * degree
@@ -33,6 +33,8 @@ pub type Wave {
   claim every index in @toppled { 0 <= index < @pieces.size }
   // A domino that hasn't been counted hasn't moved.
   claim every index, piece in @pieces { @toppled.has(index) or piece == Piece {} }
+  // Only one that has fallen most of the way sinks.
+  claim every piece in @pieces { piece.sunk == 0 or piece.pose.tilt >= sinking_tilt }
 
 pub fn Wave.new(take course: Course) -> Wave {
   claim result.toppled.size == 0
@@ -68,8 +70,19 @@ pub fn Wave.advance(edit self, load: Load?) {
   // No domino ever rises again.
   claim have_only_fallen(old @pieces, @pieces, old @toppled)
 
+  // However it's ridden, a domino keeps falling at least until a neighbor has toppled.
+  claim every index in old @toppled {
+    keeps_falling(@course, old @toppled, index, (old @pieces)[index], @pieces[index])
+  }
+
   // The front of the wave moves first, to make room for those that lean on it.
   for index in reverse 0..@pieces.size {
+    invariant every at in 0..index { @pieces[at].pose == (old @pieces)[at].pose }
+    invariant every done in index..@pieces.size {
+      not @toppled.has(done)
+        or keeps_falling(@course, @toppled, done, (old @pieces)[done], @pieces[done])
+    }
+
     if @toppled.has(index) and not @pieces[index].is_buried() {
       fall(@course, edit @pieces, @toppled, index, load)
     }
@@ -99,9 +112,28 @@ spec fn have_only_fallen(before: [Piece], after: [Piece], toppled: Set<Int>) -> 
   }
 }
 
+// It has turned by a fiftieth of a degree or more, unless it's sinking or has passed the wave on.
+spec fn keeps_falling(
+  course: Course,
+  toppled: Set<Int>,
+  index: Int,
+  before: Piece,
+  after: Piece,
+) -> Bool {
+  after.pose.tilt >= before.pose.tilt + degree / 50
+    or before.pose.tilt >= sinking_tilt
+    or has_passed_it_on(course, toppled, index)
+}
+
+spec fn has_passed_it_on(course: Course, toppled: Set<Int>, index: Int) -> Bool {
+  any next, domino in course.dominoes { domino.behind.has(index) and toppled.has(next) }
+}
+
 fn fall(course: Course, edit pieces: [Piece], toppled: Set<Int>, index: Int, load: Load?) {
   require toppled.has(index)
   claim have_only_fallen(old pieces, pieces, toppled)
+  claim keeps_falling(course, toppled, index, (old pieces)[index], pieces[index])
+  claim every at, piece in pieces { at == index or piece.pose == (old pieces)[at].pose }
 
   domino = course.dominoes[index]
   tilt_before = pieces[index].pose.tilt
@@ -117,7 +149,13 @@ fn fall(course: Course, edit pieces: [Piece], toppled: Set<Int>, index: Int, loa
   supports = supports_of(course, pieces, index)
   leaning = body(course, pieces, index)
   overlap = supports.map(next => -clearance(leaning, body(course, pieces, next))).max() else return
-  pieces[index].pose.tilt = max(leaning.pose.tilt - sweep(overlap, domino.height), tilt_before)
+
+  // Rounding could take it back to just short of a standing neighbor, on every tick.
+  least_turn = if supports.any(next => toppled.has(next)) { 0 } else { creep }
+  pieces[index].pose.tilt = max(
+    leaning.pose.tilt - sweep(overlap, domino.height),
+    min(tilt_before + least_turn, right_angle),
+  )
   share_spin(edit pieces, toppled, index, supports)
 }
 

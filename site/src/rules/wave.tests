@@ -97,3 +97,13 @@ test "only a fork can be steered" {
   wave.play(1, Load { index: 0, weight: 15, steer: 1 })
   expect wave.pieces[0].pose.tilt > 0 and wave.pieces[0].pose.veer == 0
 }
+
+// Rounding once left each of these a millimeter short of its neighbor, for as long as it was
+// ridden.
+test "hanging back slows a fall, but never stops it" {
+  (seed, index, weight) = each((1, 31, -60), (1, 31, -45), (3, 44, -45), (7, 87, -30))
+  var wave = Wave(Desert(Recipe { seed: u32(seed), forks: 3, widest_spacing: 62 }).course)
+  wave.advance(Load { index, weight: 30 })
+  wave.play(19, Load { index, weight })
+  expect wave.toppled.size > 1
+}
