@@ -25,6 +25,11 @@ pub fn times_sine(length: Int, angle: Int) -> Int {
 
 pub fn times_cosine(length: Int, angle: Tilt) -> Int { times_sine(length, right_angle - angle) }
 
+pub proof fn sine_leads_past_45_degrees(angle: Tilt) {
+  require angle >= 45 * degree
+  claim 0 <= sine(right_angle - angle) <= sine(angle) and 7000 <= sine(angle) <= unit
+}
+
 // The small angle through which a rod of this length turns as its end moves by `distance`.
 pub fn sweep(distance: Int, length: Int) -> Int { distance * 572_958 / length }
 

@@ -12,10 +12,20 @@ pub data Pose { tilt: Tilt = 0, veer: Veer = 0 }
 // A domino together with how it lies.
 pub data Body { domino: read Domino, pose: Pose }
 
-// The distance from the top front edge of `from` to the back of `to`, measured square to that back.
+// The opening between two dominoes, seen from the side. It usually closes when the top front edge
+// of `from` meets the back of `to`. If that edge passes over, its front comes down on the heel
+// instead.
 pub fn clearance(from: Body, to: Body) -> Int {
-  back = times_cosine(to.domino.x - from.domino.x, to.pose.tilt) - thickness
-  back - times_sine(from.domino.height, from.pose.tilt - to.pose.tilt)
+  span = to.domino.x - from.domino.x
+  lean = from.pose.tilt - to.pose.tilt
+  edge_to_back = times_cosine(span, to.pose.tilt) - thickness - times_sine(from.domino.height, lean)
+  if lean <= 0 { return edge_to_back }
+
+  edge_up_back = times_cosine(from.domino.height, lean) - times_sine(span, to.pose.tilt)
+  if edge_up_back <= to.domino.height { return edge_to_back }
+
+  front_to_foot = times_cosine(span, from.pose.tilt) - times_cosine(thickness, lean)
+  max(edge_to_back, front_to_foot - times_sine(to.domino.height, lean))
 }
 
 // Whether `from` would ever come down on `to`, and not short of it or beside it.
@@ -40,6 +50,8 @@ pub proof fn a_short_gap_is_bridged(from: Body, to: Body) {
   require carries(from.domino, to.domino) and to.pose.tilt == 0
   require from.pose.veer == 0 and from.pose.tilt >= 45 * degree
   claim touches(from, to) and is_crossable(from, to)
+
+  proof angle.sine_leads_past_45_degrees(from.pose.tilt)
 }
 
 pub proof fn nothing_is_touched_from_afar(from: Body, to: Body) {

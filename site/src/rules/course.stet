@@ -58,7 +58,8 @@ fn Course.add(edit self, rank: Rank, branch_end: Int?) -> Int? {
 
   last = @last()
   previous = copy @dominoes[last]
-  x = previous.x + thickness + previous.height * rank.spacing / 100
+  wanted_gap = previous.height * rank.spacing / 100
+  x = previous.x + thickness + min(wanted_gap, rank.main.height * 9 / 10)
 
   var behind: List<Int> = [last]
   var new_end = branch_end

@@ -26,3 +26,11 @@ test "a rank that's far out of line is pulled back to where the wave can reach i
   course = Course([Rank { main: Slab { y: 50_000 } }])
   expect course.dominoes[1].y == 2900
 }
+
+test "a short domino is brought near enough for a tall one to come down on it" {
+  course = Course([
+    Rank { main: Slab { height: 9600 } },
+    Rank { spacing: 64, main: Slab { height: 6000 } },
+  ])
+  expect gap(course.dominoes[1], course.dominoes[2]) == 5400
+}

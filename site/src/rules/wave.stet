@@ -172,9 +172,19 @@ fn Piece.swing(edit self, domino: Domino, rider: Load) {
 
 // The neighbors that a domino is leaning on.
 fn supports_of(course: Course, pieces: [Piece], index: Int) -> List<Int> {
+  claim every next in result {
+    0 <= next < course.dominoes.size and course.dominoes[next].behind.has(index)
+  }
+
   leaning = body(course, pieces, index)
-  course.ahead_of(index)
-    .filter(next => not pieces[next].is_buried() and touches(leaning, body(course, pieces, next)))
+  var found = List<Int>()
+  for next in course.ahead_of(index) {
+    if not pieces[next].is_buried() and touches(leaning, body(course, pieces, next)) {
+      found.push(next)
+    }
+  }
+
+  found
 }
 
 // A domino shares its speed with the slower ones that it leans on. So a fork that meets both of its
