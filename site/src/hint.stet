@@ -22,7 +22,7 @@ pub fn hint_for(run: Run) -> Hint? {
   dead_end = next_dead_end(run)
   if dead_end == index { return :leap }
   if run.runner.wobble > wobble_limit * 6 / 10 and run.runner.pace == :forward { return :ease_off }
-  if run.wave.pieces[index].sunk > 0 { return :climb }
+  if run.wave.pieces[index].pose.sunk > 0 { return :climb }
   if not run.has_begun() { return :begin }
   if dead_end is not none { return :break_ahead }
   if next_devil(run, 24_000) is not none { return :devil }
@@ -39,6 +39,6 @@ fn is_becalmed(run: Run) -> Bool {
   (wave, index) = (run.wave, run.runner.index)
   not wave.toppled.has(index)
     and wave.course.dominoes[index].behind.all(
-      before => not wave.toppled.has(before) or wave.pieces[before].sunk > 0
+      before => not wave.toppled.has(before) or wave.pieces[before].pose.sunk > 0
     )
 }

@@ -1,10 +1,10 @@
 // Puts the picture together, from the back to the front.
 import browser
-import ../rules/contact { widest_veer }
+import ../rules/contact { buried_depth, widest_veer }
 import ../rules/course { Course }
 import ../rules/desert { Desert }
 import ../rules/run { Run }
-import ../rules/wave { Wave, buried_depth, last_steering_tilt }
+import ../rules/wave { Wave, last_steering_tilt }
 import ./brush { Brush }
 import ./camera { Vector }
 import ./dust
@@ -122,7 +122,7 @@ fn draw_prop(brush: Brush, run: Run, prop: Prop) {
     :tile(tile) => {
       tiles.draw(brush, run.wave, tile)
       markers.draw_water(brush, run, tile.index)
-      dust.draw_puffs(brush, tile, F64(run.wave.pieces[tile.index].sunk) / F64(buried_depth))
+      dust.draw_puffs(brush, tile, F64(run.wave.pieces[tile.index].pose.sunk) / F64(buried_depth))
     }
     :stone(faces, color) => solid.draw(brush, faces, rgb(color))
     :devil => dust.draw_devil(brush, prop.foot)

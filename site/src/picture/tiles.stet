@@ -28,7 +28,7 @@ pub fn Tile.new(wave: Wave, index: Int) -> Tile {
     pivot: Vector {
       x: meters(body.domino.x),
       y: meters(body.domino.y),
-      z: -meters(wave.pieces[index].sunk),
+      z: -meters(body.pose.sunk),
     },
     up: Vector { x: tilt.sin(), z: tilt.cos() } * meters(body.domino.height)
       + Vector { y: meters(body.pose.veer) },

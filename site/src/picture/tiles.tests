@@ -13,7 +13,7 @@ test "a domino is drawn where the rules have it, as it falls, veers and sinks" {
     expect error.x.abs() + error.y.abs() + error.z.abs() < 0.04
   }
 
-  expect wave.pieces[fork].sunk > 0 and wave.pieces[fork].pose.veer > 0
+  expect wave.pieces[fork].pose.sunk > 0 and wave.pieces[fork].pose.veer > 0
 }
 
 test "a fork is teal, and only the domino before a break is red" {

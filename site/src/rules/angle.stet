@@ -25,9 +25,19 @@ pub fn times_sine(length: Int, angle: Int) -> Int {
 
 pub fn times_cosine(length: Int, angle: Tilt) -> Int { times_sine(length, right_angle - angle) }
 
-pub proof fn sine_leads_past_45_degrees(angle: Tilt) {
+pub proof fn sine_past_45_degrees(angle: Tilt) {
   require angle >= 45 * degree
   claim 0 <= sine(right_angle - angle) <= sine(angle) and 7000 <= sine(angle) <= unit
+}
+
+pub proof fn sine_leads_cosine(angle: Tilt, far: Int, near: Size, length: Size) {
+  require angle >= 45 * degree and far - near <= length
+  claim times_cosine(far, angle) - times_cosine(near, angle) <= times_sine(length, angle) + 1
+
+  sine_past_45_degrees(angle)
+  spec cosine = sine(right_angle - angle)
+  prove (far - near) * cosine <= length * cosine
+  prove length * cosine <= length * sine(angle)
 }
 
 // The small angle through which a rod of this length turns as its end moves by `distance`.

@@ -7,26 +7,56 @@ pub const widest_veer = 1800
 // How far the top of a domino has been steered toward the far side.
 pub type Veer = Int where -widest_veer <= it <= widest_veer
 
-pub data Pose { tilt: Tilt = 0, veer: Veer = 0 }
+pub const buried_depth = 6000
+
+// How far a domino has gone down into the sand.
+pub type Depth = Int where 0 <= it <= buried_depth
+
+pub data Pose { tilt: Tilt = 0, veer: Veer = 0, sunk: Depth = 0 }
 
 // A domino together with how it lies.
 pub data Body { domino: read Domino, pose: Pose }
 
 // The opening between two dominoes, seen from the side. It usually closes when the top front edge
-// of `from` meets the back of `to`. If that edge passes over, its front comes down on the heel
-// instead.
+// of `from` meets the back of `to`. If that edge passes over, its front comes down on the heel.
 pub fn clearance(from: Body, to: Body) -> Int {
-  span = to.domino.x - from.domino.x
   lean = from.pose.tilt - to.pose.tilt
-  edge_to_back = times_cosine(span, to.pose.tilt) - thickness - times_sine(from.domino.height, lean)
-  if lean <= 0 { return edge_to_back }
+  to_back = edge_to_back(from, to)
+  if lean <= 0 { return to_back }
 
-  edge_up_back = times_cosine(from.domino.height, lean) - times_sine(span, to.pose.tilt)
-  if edge_up_back <= to.domino.height { return edge_to_back }
+  over = edge_over_top(from, to)
+  if over <= 0 { return to_back }
 
-  front_to_foot = times_cosine(span, from.pose.tilt) - times_cosine(thickness, lean)
-  max(edge_to_back, front_to_foot - times_sine(to.domino.height, lean))
+  is_short_of_heel = to_back > 0 and times_sine(to_back, lean) > times_cosine(over, lean)
+  if is_short_of_heel { return (to_back * to_back + over * over).isqrt() }
+  max(to_back, front_to_heel(from, to))
 }
+
+// Each of these three is measured square to the face that it names.
+fn edge_to_back(from: Body, to: Body) -> Int {
+  reach = times_sine(from.domino.height, from.pose.tilt - to.pose.tilt)
+  between_pivots(from, to, to.pose.tilt) - thickness - reach
+}
+
+fn edge_over_top(from: Body, to: Body) -> Int {
+  tilt = to.pose.tilt
+  pivot_up = times_cosine(drop(from, to), tilt) - times_sine(to.domino.x - from.domino.x, tilt)
+  pivot_up + times_cosine(from.domino.height, from.pose.tilt - tilt) - to.domino.height
+}
+
+fn front_to_heel(from: Body, to: Body) -> Int {
+  lean = from.pose.tilt - to.pose.tilt
+  pivot_to_heel = times_cosine(thickness, lean) + times_sine(to.domino.height, lean)
+  between_pivots(from, to, from.pose.tilt) - pivot_to_heel
+}
+
+// How far apart the pivots are, square to the front of a domino that has this tilt.
+fn between_pivots(from: Body, to: Body, tilt: Tilt) -> Int {
+  times_cosine(to.domino.x - from.domino.x, tilt) + times_sine(drop(from, to), tilt)
+}
+
+// How much further `to` has sunk. If `from` sinks first, it just goes down through its neighbor.
+fn drop(from: Body, to: Body) -> Int { max(to.pose.sunk - from.pose.sunk, 0) }
 
 // Whether `from` would ever come down on `to`, and not short of it or beside it.
 fn is_aimed_at(from: Body, to: Body) -> Bool {
@@ -47,11 +77,20 @@ pub proof fn standing_neighbors_are_apart(from: Body, to: Body) {
 
 // This is what makes a course's promise worth having.
 pub proof fn a_short_gap_is_bridged(from: Body, to: Body) {
-  require carries(from.domino, to.domino) and to.pose.tilt == 0
+  require carries(from.domino, to.domino) and to.pose.tilt == 0 and to.pose.sunk == 0
   require from.pose.veer == 0 and from.pose.tilt >= 45 * degree
   claim touches(from, to) and is_crossable(from, to)
 
-  proof angle.sine_leads_past_45_degrees(from.pose.tilt)
+  prove edge_to_back(from, to) <= 0 by { angle.sine_past_45_degrees(from.pose.tilt) }
+  prove front_to_heel(from, to) <= 0 by {
+    angle.sine_leads_cosine(
+      from.pose.tilt,
+      to.domino.x - from.domino.x,
+      thickness,
+      to.domino.height - 10,
+    )
+    angle.sine_past_45_degrees(from.pose.tilt)
+  }
 }
 
 pub proof fn nothing_is_touched_from_afar(from: Body, to: Body) {

@@ -55,3 +55,54 @@ test "contact with a standing domino matches real geometry, at every tilt" (
     expect if touches(from, to) { air <= sine_error } else { air >= -sine_error }
   }
 }
+
+test "a domino that has sunk away is neither touched nor in reach" {
+  flat = lying(first, 90)
+  sunken = [1300, 1301, 2400, 2401].map(sunk => Pose { tilt: 90 * degree, sunk })
+  expect sunken.map(pose => touches(flat, Body { domino: second, pose }))
+    == [true, false, false, false]
+  expect sunken.map(pose => is_crossable(flat, Body { domino: second, pose }))
+    == [true, true, true, false]
+}
+
+test "contact and reach match real geometry, however the two dominoes lie" (
+  heights: (Height, Height),
+  spacing: Spacing,
+  next_degrees: u8,
+  depths: (Depth, Depth),
+) {
+  behind = Domino { ..first, height: heights.0 }
+  ahead = Domino { ..second, x: thickness + heights.0 * spacing / 100, height: heights.1 }
+  to = Body { domino: ahead, pose: lain(Int(next_degrees % 91) * degree, depths.1) }
+  for tilt in 0..=90 * degree by degree / 10 {
+    from = Body { domino: behind, pose: lain(tilt, depths.0) }
+
+    // One that has gone down through its neighbor counts as level with it. erratic.tests makes no
+    // such allowance, and shows that it doesn't matter in play.
+    depth = min(from.pose.sunk, to.pose.sunk)
+    air = air_between(Outline(behind, tilt, depth), Outline(ahead, to.pose.tilt, to.pose.sunk))
+
+    // Nothing is pushed from a distance, or stepped onto from more than a stride away.
+    if touches(from, to) { expect air <= sine_error }
+    if is_crossable(from, to) { expect air <= 1100.0 + sine_error }
+
+    // Nor is a contact or a step missed, unless the next one leans further.
+    if tilt < to.pose.tilt { continue }
+    if not touches(from, to) { expect air >= -sine_error }
+    if not is_crossable(from, to) { expect air >= 1100.0 - sine_error }
+  }
+}
+
+// A domino sinks only once it leans 64 degrees.
+fn lain(tilt: Tilt, depth: Depth) -> Pose {
+  Pose { tilt, sunk: if tilt >= 64 * degree { depth } else { 0 } }
+}
+
+test "a step down to a shorter domino is measured from corner to corner" {
+  tall = Domino { ..first, height: 9600 }
+  short = Domino { ..second, x: 7000, height: 7680 }
+
+  // At 29 degrees the edge is 1046 short of the back, but 716 above it, so 1268 from the heel.
+  expect not is_crossable(lying(tall, 29), lying(short, 0))
+  expect is_crossable(lying(tall, 31), lying(short, 0))
+}

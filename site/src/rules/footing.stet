@@ -23,7 +23,7 @@ pub fn point_on(wave: Wave, index: Int, along: Int) -> Point {
   Point {
     x: body.domino.x + times_sine(up, tilt) - times_cosine(back, tilt),
     y: body.domino.y + body.pose.veer * up / height,
-    z: times_cosine(up, tilt) + times_sine(back, tilt) - wave.pieces[index].sunk,
+    z: times_cosine(up, tilt) + times_sine(back, tilt) - body.pose.sunk,
   }
 }
 
@@ -65,7 +65,7 @@ pub spec fn can_leap(wave: Wave, from: Int, x: Int, to: Int) -> Bool {
   (lanes is (:far, :near) | (:near, :far))
     and (every between in min(from, to)..max(from, to) { dominoes[between].lane is :far | :near })
     and leap_length(wave, x, to) <= 7000
-    and wave.pieces[to].sunk <= 900
+    and wave.pieces[to].pose.sunk <= 900
 }
 
 spec fn leap_length(wave: Wave, x: Int, to: Int) -> Int { (point_on(wave, to, 0).x - x).abs() }
@@ -97,7 +97,7 @@ pub fn leap_target(wave: Wave, index: Int, x: Int) -> Int? {
         or (found is not none and nearest <= leap_length(wave, x, seen))
     }
 
-    if domino.lane != lane or wave.pieces[other].sunk > deepest_landing { continue }
+    if domino.lane != lane or wave.pieces[other].pose.sunk > deepest_landing { continue }
     distance = (point_on(wave, other, 0).x - x).abs()
     if distance <= nearest and wave.course.share_a_fork(index, other) {
       (found, nearest) = (other, distance)

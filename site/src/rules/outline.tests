@@ -1,7 +1,8 @@
 // Dominoes as rectangles seen from the side, with real sines. Tests hold the rules' formulas up to
 // this, so it has to stay apart from them. Lengths are in millimeters.
+import ./course { Course }
 import ./domino { Domino }
-import ./wave { Wave }
+import ./wave { Piece }
 
 pub data Corner { x: F64, z: F64 }
 
@@ -22,9 +23,9 @@ pub fn Outline.new(domino: Domino, tilt: Int, sunk: Int) -> Outline {
   Outline { corners }
 }
 
-pub fn outline(wave: Wave, index: Int) -> Outline {
-  piece = wave.pieces[index]
-  Outline(wave.course.dominoes[index], piece.pose.tilt, piece.sunk)
+pub fn outline(course: Course, pieces: [Piece], index: Int) -> Outline {
+  pose = pieces[index].pose
+  Outline(course.dominoes[index], pose.tilt, pose.sunk)
 }
 
 // The air between two dominoes. If they overlap, it's below 0 by how deep they do.

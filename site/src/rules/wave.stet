@@ -1,6 +1,6 @@
 // The wave: every domino of a course as it stands, falls and sinks, one tick at a time.
 import ./angle { degree, right_angle, sweep }
-import ./contact { Body, Pose, clearance, touches, widest_veer }
+import ./contact { Body, Pose, buried_depth, clearance, touches, widest_veer }
 import ./course { Course }
 import ./domino { Domino }
 import ./weight { Spin, Weight, creep, next_spin }
@@ -11,7 +11,6 @@ const veer_per_tick = 45
 
 const sinking_tilt = 64 * degree
 const sinking_per_tick = 16
-pub const buried_depth = 6000
 
 pub type Steer = Int where -1 <= it <= 1
 
@@ -19,9 +18,9 @@ pub type Steer = Int where -1 <= it <= 1
 pub data Load { index: Int, weight: Weight, steer: Steer = 0 }
 
 // How far one domino has got in its fall.
-pub data Piece { pose: Pose = Pose {}, spin: Spin = 0, sunk: Int = 0 }
+pub data Piece { pose: Pose = Pose {}, spin: Spin = 0 }
 
-pub fn Piece.is_buried(self) -> Bool { @sunk >= buried_depth }
+pub fn Piece.is_buried(self) -> Bool { @pose.sunk >= buried_depth }
 
 pub type Wave {
   pub readonly course: Course,
@@ -34,7 +33,7 @@ pub type Wave {
   // A domino that hasn't been counted hasn't moved.
   claim every index, piece in @pieces { @toppled.has(index) or piece == Piece {} }
   // Only one that has fallen most of the way sinks.
-  claim every piece in @pieces { piece.sunk == 0 or piece.pose.tilt >= sinking_tilt }
+  claim every piece in @pieces { piece.pose.sunk == 0 or piece.pose.tilt >= sinking_tilt }
 
 pub fn Wave.new(take course: Course) -> Wave {
   claim result.toppled.size == 0
@@ -105,7 +104,7 @@ pub fn Wave.advance(edit self, load: Load?) {
 spec fn have_only_fallen(before: [Piece], after: [Piece], toppled: Set<Int>) -> Bool {
   after.size == before.size and every index, piece in before {
     if toppled.has(index) {
-      after[index].pose.tilt >= piece.pose.tilt and after[index].sunk >= piece.sunk
+      after[index].pose.tilt >= piece.pose.tilt and after[index].pose.sunk >= piece.pose.sunk
     } else {
       after[index] == piece
     }
@@ -165,7 +164,10 @@ fn Piece.swing(edit self, domino: Domino, rider: Load) {
     @pose.veer = (@pose.veer + rider.steer * veer_per_tick).clamp(-widest_veer, widest_veer)
   }
 
-  if @pose.tilt >= sinking_tilt { @sunk += sinking_per_tick }
+  if @pose.tilt >= sinking_tilt {
+    @pose.sunk = min(@pose.sunk + sinking_per_tick, buried_depth)
+  }
+
   @spin = next_spin(@spin, @pose.tilt, domino.height, rider.weight)
   @pose.tilt = min(@pose.tilt + @spin, right_angle)
 }

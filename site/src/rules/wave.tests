@@ -71,7 +71,7 @@ test "a domino never passes through the one that it leans on" {
   for _ in 0..12 * ticks_per_second {
     wave.advance(Load { index: 3, weight: -60 })
     for index in 1..6 {
-      if wave.pieces[index].sunk == 0 {
+      if wave.pieces[index].pose.sunk == 0 {
         expect clearance(wave.body(index - 1), wave.body(index)) > -50
       }
     }
