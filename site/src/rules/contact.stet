@@ -77,8 +77,8 @@ pub proof fn standing_neighbors_are_apart(from: Body, to: Body) {
 
 // This is what makes a course's promise worth having.
 pub proof fn a_short_gap_is_bridged(from: Body, to: Body) {
-  require carries(from.domino, to.domino) and to.pose.tilt == 0 and to.pose.sunk == 0
-  require from.pose.veer == 0 and from.pose.tilt >= 45 * degree
+  require carries(from.domino, to.domino, veer: from.pose.veer)
+  require from.pose.tilt >= 45 * degree and to.pose.tilt == 0 and to.pose.sunk == 0
   claim touches(from, to) and is_crossable(from, to)
 
   prove edge_to_back(from, to) <= 0 by { angle.sine_past_45_degrees(from.pose.tilt) }

@@ -1,5 +1,6 @@
 // A course is built from a list of ranks, which say roughly what should stand where. Whatever they
-// ask for, the course that comes out keeps the two promises on its type.
+// ask for, the course that comes out keeps the promises on its type.
+import ./contact { Veer, widest_veer }
 import ./domino { Domino, Height, Lane, Offset, Width, carries, gap, stride, thickness }
 
 // The gap before a rank, as a percentage of the height of the domino that has to bridge it.
@@ -38,7 +39,22 @@ pub type Course {
     @dominoes[@route[step]].behind.has(@route[step - 1])
       and carries(@dominoes[@route[step - 1]], @dominoes[@route[step]])
   }
+  // However a fork on that route is steered, the gap to one of its branches carries the wave. A
+  // side branch's domino is listed just before the route's.
+  claim every step in 1..@route.size {
+    @dominoes[@route[step - 1]].lane != :fork or every veer: Veer {
+      leads_to(@dominoes, @route[step - 1], @route[step], veer)
+        or leads_to(@dominoes, @route[step - 1], @route[step] - 1, veer)
+    }
+  }
   claim every domino in @dominoes { domino.x <= @dominoes[@dominoes.size - 1].x }
+
+// Whether one domino falls toward another, across a gap that carries the wave when it's steered so.
+pub spec fn leads_to(dominoes: [Domino], from: Int, to: Int, veer: Veer) -> Bool {
+  0 <= from < to < dominoes.size
+    and dominoes[to].behind.has(from)
+    and carries(dominoes[from], dominoes[to], veer: veer)
+}
 
 pub fn Course.new(ranks: [Rank]) -> Course {
   claim result.route.size == ranks.size + 1
@@ -77,10 +93,32 @@ fn Course.add(edit self, rank: Rank, branch_end: Int?) -> Int? {
 
   // The route may swerve, but never so far that one domino would miss the next.
   swerve = (previous.width + rank.main.width) / 2 - 500
-  y = rank.main.y.clamp(previous.y - swerve, previous.y + swerve)
+  var main =
+    rank.main.placed(x, rank.main.y.clamp(previous.y - swerve, previous.y + swerve), behind)
+
+  // If a fork could be steered past both branches, the route comes in to where it can't miss.
+  side = @dominoes[@dominoes.size - 1]
+  if previous.lane == :fork
+      and not (side.behind.has(last) and are_unmissable(previous, main, side)) {
+    main.y = main.y.clamp(previous.y - swerve + widest_veer, previous.y + swerve - widest_veer)
+  }
+
   @route.push(@dominoes.size)
-  @dominoes.push(rank.main.placed(x, y, behind))
+  @dominoes.push(main)
   new_end
+}
+
+fn are_unmissable(fork: Domino, one: Domino, other: Domino) -> Bool {
+  claim if result {
+    every veer: Veer {
+      carries(fork, one, veer: veer) or carries(fork, other, veer: veer)
+    }
+  }
+
+  carries(fork, one)
+    and carries(fork, other)
+    and (carries(fork, one, veer: widest_veer) or carries(fork, other, veer: widest_veer))
+    and (carries(fork, one, veer: -widest_veer) or carries(fork, other, veer: -widest_veer))
 }
 
 fn Slab.placed(self, x: Int, y: Offset, take behind: List<Int>) -> Domino {

@@ -34,3 +34,15 @@ test "a short domino is brought near enough for a tall one to come down on it" {
   ])
   expect gap(course.dominoes[1], course.dominoes[2]) == 5400
 }
+
+test "a fork's route comes in line, unless a side branch catches what's steered past it" {
+  (beside, y) = each(
+    (Beside.slab(Slab { y: 3300 }), -3300),
+    (Beside.slab(Slab { y: 4200 }), -1900),
+    (Beside.slab(Slab { y: -3300 }), -1900),
+    (Beside.rubble(3300), -1900),
+    (Beside.nothing, -1900),
+  )
+  course = Course([Rank { main: Slab { width: 5000, lane: :fork } }, branches(beside)])
+  expect course.dominoes[course.last()].y == y
+}

@@ -19,6 +19,7 @@ test "every fork has two branches, which pass a rock and meet again" (recipe: Re
   for index, fork in course.dominoes {
     if fork.lane != :fork { continue }
     forks += 1
+    expect course.route.has(index) and index != course.last()
     [one, other] = course.ahead_of(index) else panic("a fork should have two branches")
     expect course.dominoes[one].lane.opposite() == course.dominoes[other].lane
     meeting = end_of_branch(course, one)

@@ -46,6 +46,6 @@ pub fn lines_up(from: Domino, to: Domino, veer: Int = 0) -> Bool {
 // Whether a gap is short enough to carry the wave. Seven tenths of a domino's height is how far it
 // reaches at 45 degrees, and by then it would be over the head of one that's no taller than the
 // gap.
-pub fn carries(from: Domino, to: Domino) -> Bool {
-  10 * gap(from, to) <= min(7 * from.height, 9 * to.height) and lines_up(from, to)
+pub fn carries(from: Domino, to: Domino, veer: Int = 0) -> Bool {
+  10 * gap(from, to) <= min(7 * from.height, 9 * to.height) and lines_up(from, to, veer: veer)
 }

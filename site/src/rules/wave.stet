@@ -1,7 +1,7 @@
 // The wave: every domino of a course as it stands, falls and sinks, one tick at a time.
 import ./angle { degree, right_angle, sweep }
 import ./contact { Body, Pose, buried_depth, clearance, touches, widest_veer }
-import ./course { Course }
+import ./course { Course, leads_to }
 import ./domino { Domino }
 import ./weight { Spin, Weight, creep, next_spin }
 
@@ -32,8 +32,23 @@ pub type Wave {
   claim every index in @toppled { 0 <= index < @pieces.size }
   // A domino that hasn't been counted hasn't moved.
   claim every index, piece in @pieces { @toppled.has(index) or piece == Piece {} }
-  // Only one that has fallen most of the way sinks.
-  claim every piece in @pieces { piece.pose.sunk == 0 or piece.pose.tilt >= sinking_tilt }
+  claim every index, piece in @pieces { can_lie(@course.dominoes[index], piece.pose) }
+  // By 45 degrees, a domino has toppled each neighbor that's across a short gap and in its way.
+  claim every from in 0..@pieces.size {
+    every to in 0..@pieces.size {
+      not is_due_to_fall(@course, @pieces, from, to) or @toppled.has(to)
+    }
+  }
+
+pub spec fn is_due_to_fall(course: Course, pieces: [Piece], from: Int, to: Int) -> Bool {
+  pose = pieces[from].pose
+  pose.tilt >= 45 * degree and leads_to(course.dominoes, from, to, pose.veer)
+}
+
+// Only a domino that has fallen most of the way sinks, and only a fork can be steered.
+spec fn can_lie(domino: Domino, pose: Pose) -> Bool {
+  (pose.sunk == 0 or pose.tilt >= sinking_tilt) and (pose.veer == 0 or domino.lane == :fork)
+}
 
 pub fn Wave.new(take course: Course) -> Wave {
   claim result.toppled.size == 0
@@ -49,6 +64,17 @@ fn body(course: Course, pieces: [Piece], index: Int) -> Body {
 
 // Whether a neighbor is touching this domino from behind.
 pub fn is_pushed(course: Course, pieces: [Piece], index: Int) -> Bool {
+  require pieces.size == course.dominoes.size and 0 <= index < pieces.size
+  claim if pieces[index] == Piece {} and not result {
+    every from in 0..pieces.size { not is_due_to_fall(course, pieces, from, index) }
+  } by {
+    prove every from in 0..pieces.size { not is_due_to_fall(course, pieces, from, index) } by {
+      if is_due_to_fall(course, pieces, from, index) {
+        contact.a_short_gap_is_bridged(body(course, pieces, from), body(course, pieces, index))
+      }
+    }
+  }
+
   pushed = body(course, pieces, index)
   pushed.domino.behind.any(before => touches(body(course, pieces, before), pushed))
 }
@@ -76,6 +102,7 @@ pub fn Wave.advance(edit self, load: Load?) {
 
   // The front of the wave moves first, to make room for those that lean on it.
   for index in reverse 0..@pieces.size {
+    invariant every at, piece in @pieces { can_lie(@course.dominoes[at], piece.pose) }
     invariant every at in 0..index { @pieces[at].pose == (old @pieces)[at].pose }
     invariant every done in index..@pieces.size {
       not @toppled.has(done)
@@ -94,9 +121,29 @@ pub fn Wave.advance(edit self, load: Load?) {
           or (at < index and (is_pushed(@course, @pieces, at) or is_tipped(at, load))))
     }
 
+    invariant every to in 0..index {
+      every from in 0..@pieces.size {
+        not is_due_to_fall(@course, @pieces, from, to) or @toppled.has(to)
+      }
+    }
+
     if not @toppled.has(index) and (is_pushed(@course, @pieces, index) or is_tipped(index, load)) {
       @toppled.add(index)
     }
+  }
+}
+
+// Together with `keeps_falling`, this says that nothing the runner does can end the wave at a fork
+// or on the route. Only steering it into a branch that's broken can.
+pub proof fn the_route_passes_the_wave_on(wave: Wave, step: Int) {
+  require 1 <= step < wave.course.route.size
+  require wave.pieces[wave.course.route[step - 1]].pose.tilt >= 45 * degree
+
+  spec from = wave.course.route[step - 1]
+  claim if wave.course.dominoes[from].lane == :fork {
+    has_passed_it_on(wave.course, wave.toppled, from)
+  } else {
+    wave.toppled.has(wave.course.route[step])
   }
 }
 
@@ -132,6 +179,10 @@ fn fall(course: Course, edit pieces: [Piece], toppled: Set<Int>, index: Int, loa
   require toppled.has(index)
   claim have_only_fallen(old pieces, pieces, toppled)
   claim keeps_falling(course, toppled, index, (old pieces)[index], pieces[index])
+  claim if can_lie(course.dominoes[index], (old pieces)[index].pose) {
+    can_lie(course.dominoes[index], pieces[index].pose)
+  }
+
   claim every at, piece in pieces { at == index or piece.pose == (old pieces)[at].pose }
 
   domino = course.dominoes[index]

@@ -107,3 +107,40 @@ test "hanging back slows a fall, but never stops it" {
   wave.play(19, Load { index, weight })
   expect wave.toppled.size > 1
 }
+
+test "after any steering, partial or reversed, a fork topples just the branches in its way" (
+  seed: u32,
+  rides: List<(Steer, Weight, u8)>,
+) {
+  var wave = Wave(Desert(Recipe { seed, forks: 1, widest_spacing: 64 }).course)
+  fork = wave.course.dominoes.find_where(domino => domino.lane == :fork) else panic("no fork")
+  wave.advance(Load { index: fork, weight: 1 })
+  for (steer, weight, ticks) in rides {
+    for _ in 0..ticks % 64 { wave.advance(Load { index: fork, weight, steer }) }
+  }
+
+  wave.play(6)
+
+  // The fork is 5 m wide and the branches are 3.2 m apart, so it clears one at 0.9 m.
+  veer = wave.pieces[fork].pose.veer
+  for branch in wave.course.ahead_of(fork) {
+    is_far = wave.course.dominoes[branch].lane == :far
+    expect wave.toppled.has(branch) == if is_far { veer > -900 } else { veer < 900 }
+  }
+}
+
+test "steering can be taken back until the fork is about to land" {
+  (away, back, fallen) = each(
+    (19, 0, [true, true]),
+    (20, 0, [true, false]),
+    (25, 10, [true, true]),
+    (25, 45, [false, true]),
+  )
+  var wave = forked_row()
+  wave.advance(Load { index: 1, weight: 1 })
+  for _ in 0..away { wave.advance(Load { index: 1, weight: 0, steer: 1 }) }
+  for _ in 0..back { wave.advance(Load { index: 1, weight: 0, steer: -1 }) }
+  while wave.pieces[1].pose.tilt < 22 * degree { wave.advance(none) }
+  wave.play(5, Load { index: 1, weight: 0, steer: each(-1, 1) })
+  expect wave.fallen()[2..] == fallen
+}
