@@ -32,6 +32,9 @@ pub type Run {
   pub readonly ending: Ending? = none,
 }
   claim @race_ticks >= 0
+  claim every index in @water {
+    0 <= index < @wave.pieces.size and @wave.course.dominoes[index].has_water
+  }
   claim if @ending is some(ending) { 0 <= ending.toppled <= @wave.toppled.size }
 
 pub fn Run.new(desert: Desert) -> Run {
@@ -52,6 +55,12 @@ pub fn Run.advance(edit self, controls: Controls) {
         and controls.pace != :back)
   }
 
+  // Running on a domino always tips it.
+  claim if old @ending is none and @runner.flight is none and controls.pace == :forward {
+    @wave.toppled.has(@runner.index)
+  }
+
+  // Every move is a step that's within a stride, or a leap that's within range.
   claim can_move(old @wave, old @runner, @runner.index)
 
   // The only way from one standing domino to another is a leap to the other branch.
@@ -64,6 +73,13 @@ pub fn Run.advance(edit self, controls: Controls) {
   // The count is of the dominoes that have toppled, up to and including the tick of the ending.
   claim @toppled() == if old @ending is none { @wave.toppled.size } else { old @toppled() }
   claim every index in old @wave.toppled { @wave.toppled.has(index) }
+
+  // Only a runner who's riding the last domino down arrives.
+  claim if old @ending is none and @ending?.fate == :arrived {
+    @runner.index == @wave.course.dominoes.size - 1
+      and @runner.flight is none
+      and @wave.toppled.has(@runner.index)
+  }
 
   // Once a run has ended, its result never changes.
   claim if old @ending is not none {

@@ -92,6 +92,13 @@ pub fn Wave.advance(edit self, load: Load?) {
       == ((old @toppled).has(index) or is_pushed(@course, @pieces, index) or is_tipped(index, load))
   }
 
+  // Whatever the formula for contact says, a push only comes from one that was already falling.
+  claim every index in @toppled {
+    (old @toppled).has(index)
+      or is_tipped(index, load)
+      or any before in @course.dominoes[index].behind { (old @toppled).has(before) }
+  }
+
   // No domino ever rises again.
   claim have_only_fallen(old @pieces, @pieces, old @toppled)
 
@@ -133,8 +140,8 @@ pub fn Wave.advance(edit self, load: Load?) {
   }
 }
 
-// Together with `keeps_falling`, this says that nothing the runner does can end the wave at a fork
-// or on the route. Only steering it into a branch that's broken can.
+// `keeps_falling` takes each domino to 45 degrees, unless a neighbor has toppled before then. So no
+// steering leaves both of a fork's branches standing.
 pub proof fn the_route_passes_the_wave_on(wave: Wave, step: Int) {
   require 1 <= step < wave.course.route.size
   require wave.pieces[wave.course.route[step - 1]].pose.tilt >= 45 * degree
