@@ -90,3 +90,10 @@ test "records are found under the names that they were saved with" {
     == ["first_light", "broken_road", "devils_noon", "long_strides", "ember_mile", "moon_run"]
   expect Level.wild(999_999).key() == "wild_999999"
 }
+
+// A change to how dominoes fall or the runner moves shows up here. It may well be wanted, but then
+// saved times were set under other rules.
+test "the same play takes the same time as it always has" {
+  expect Crossing.all.map(crossing => play_slowly(:crossing(crossing)).race_ticks)
+    == [2239, 4533, 6401, 6504, 8239, 10_177]
+}

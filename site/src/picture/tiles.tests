@@ -11,6 +11,11 @@ test "a domino is drawn where the rules have it, as it falls, veers and sinks" {
     wave.advance(Load { index: fork, weight: 20, steer: 1 })
     error = Tile(wave, fork).at(0.0, 0.5, 1.0) - place(point_on(wave, fork, thickness))
     expect error.x.abs() + error.y.abs() + error.z.abs() < 0.04
+
+    // This is halfway down the back, where the runner climbs.
+    half = wave.course.dominoes[fork].height / 2
+    miss = Tile(wave, fork).at(1.0, 0.5, 0.5) - place(point_on(wave, fork, -half))
+    expect miss.x.abs() + miss.y.abs() + miss.z.abs() < 0.04
   }
 
   expect wave.pieces[fork].pose.sunk > 0 and wave.pieces[fork].pose.veer > 0

@@ -106,3 +106,8 @@ test "a step down to a shorter domino is measured from corner to corner" {
   expect not is_crossable(lying(tall, 29), lying(short, 0))
   expect is_crossable(lying(tall, 31), lying(short, 0))
 }
+
+test "a domino reaches one that's just nearer than its own height, and no further" {
+  expect touches(lying(first, 90), lying(Domino { ..second, x: 9299 }, 0))
+  expect not is_crossable(lying(first, 90), lying(Domino { ..second, x: 9300 }, 0))
+}

@@ -81,6 +81,21 @@ pub fn Run.advance(edit self, controls: Controls) {
       and @wave.toppled.has(@runner.index)
   }
 
+  // Water is collected on foot, from a domino that's still nearly upright.
+  claim if old @ending is none {
+    every index in 0..@wave.pieces.size {
+      @water.has(index)
+        == ((old @water).has(index)
+          or (index == @runner.index
+            and @runner.flight is none
+            and @wave.course.dominoes[index].has_water
+            and @wave.pieces[index].pose.tilt <= 24 * degree))
+    }
+  }
+
+  // The clock counts every tick from the first fall.
+  claim if old @ending is none { @race_ticks == old @race_ticks + min(@wave.toppled.size, 1) }
+
   // Once a run has ended, its result never changes.
   claim if old @ending is not none {
     @ending == old @ending and @race_ticks == old @race_ticks and identical(@water, old @water)

@@ -62,3 +62,27 @@ test "a dust devil blows the runner away, and leaves the dominoes standing" {
   run.hold(Controls {}, 5)
   expect run.ending?.fate == :blown_away and run.wave.toppled.size == 0
 }
+
+test "a dust devil catches a runner in the middle of a step too" {
+  var run = row(3, devils: [Devil { x: 1000, y: 0, head_start: 250 }])
+  run.hold(forward, 5)
+  expect run.ending?.fate == :blown_away and run.runner.flight is not none
+}
+
+test "an ending has the tick and the place at which the sand or the oasis was reached" {
+  var run = row(each(1, 20))
+  run.advance(forward)
+  var before = copy run
+  while run.ending is none {
+    before = copy run
+    run.advance(Controls {})
+  }
+
+  expect run.ending?.tick == run.tick and run.ending?.place == run.feet()
+  if run.wave.pieces.size == 1 {
+    expect run.ending?.fate == :arrived
+    expect before.wave.pieces[0].pose.tilt < 50 * degree <= run.wave.pieces[0].pose.tilt
+  } else {
+    expect run.ending?.fate == :swallowed and before.feet().z >= -600 > run.feet().z
+  }
+}

@@ -36,7 +36,7 @@ test "hanging back takes the runner to the heel and no further" {
 }
 
 test "where a fork meets both branches, the runner takes the side that they last leaned to" {
-  (steer, branch) = each((1, 2), (-1, 3))
+  (steer, branch) = each((1, 2), (-1, 3), (0, 3))
   var wave = forked_row(), runner = Runner { index: 1 }
   runner.advance(wave, Controls { steer })
   while runner.index == 1 {
@@ -85,6 +85,15 @@ test "a leap that's asked for just before landing is made on landing" {
   var runner = Runner { index: 5, flight: Flight { jump: :step, from: point_on(wave, 3, 0) } }
   runner.advance(wave, Controls { leap: true })
   runner.hold(wave, Controls {}, 26)
+  expect runner.index == 4
+}
+
+test "a leap that can't be made within a quarter of a second is forgotten" {
+  wave = forked_row()
+  var runner = Runner { index: 5 }
+  runner.advance(wave, Controls { leap: true })
+  runner.advance(wave, Controls { leap: true })
+  runner.hold(wave, Controls {}, 200)
   expect runner.index == 4
 }
 

@@ -1,5 +1,6 @@
 import ./course { Beside, Rank, Slab }
 import ./desert { Desert, Recipe }
+import ./outline { air_between, outline }
 import ./weight { ticks_per_second }
 
 fn straight_row(length: Int) -> Wave { Wave(Course(List.filled(length - 1, Rank {}))) }
@@ -76,6 +77,27 @@ test "a domino never passes through the one that it leans on" {
       }
     }
   }
+}
+
+test "a fork rests on the branch that's held back, while the other falls away" {
+  held = each(2, 3)
+  var wave = forked_row()
+  wave.nudge()
+  while wave.pieces[1].pose.sunk == 0 {
+    wave.advance(Load { index: held, weight: -60 })
+    (course, pieces) = (wave.course, wave.pieces)
+    expect air_between(outline(course, pieces, 1), outline(course, pieces, held)) > -50.0
+  }
+}
+
+test "only the domino under the runner feels their weight" {
+  (ridden, falling) = each((0, 2), (5, 1))
+  var wave = straight_row(6)
+  wave.advance(Load { index: falling, weight: 1 })
+  var unridden = copy wave
+  wave.play(2, Load { index: ridden, weight: -60 })
+  unridden.play(2)
+  expect wave == unridden
 }
 
 test "one nudge takes the wave to the end, and spares just what's beyond a break" {
