@@ -26,6 +26,12 @@ test "a runner who stands still is swallowed" {
   hold(tab, "right", 200ms)
   wait(8s)
   expect tab.is_visible("Swallowed by the sand")
+
+  // The wave rolls on behind the result, but the count has stopped.
+  count = figures(tab)[0]
+  wait(3s)
+  expect figures(tab)[0] == count
+  expect tab.texts(css("#tally")) == ["{count} of 43 dominoes toppled"]
 }
 
 test "reaching the oasis shows the stars that were won, and leads to the next crossing" {
@@ -73,6 +79,12 @@ test "someone who does what the hints say gets across a desert with broken branc
   expect tab.is_visible("You reached the oasis") and leaps > 0
   expect figures(tab)[1] == "{5 - tab.count(css(".chart-water"))} of 5"
   expect tab.is_visible(role(:img, "Map, 100% of the way"))
+
+  // What's saved is what's shown, under this crossing's name.
+  [toppled, water, time] = figures(tab) else panic("there should be three figures")
+  (tenths, drops) = (time.replace(".", "").replace(" s", ""), water.cut(' ').0)
+  score = "\"tenths\":{tenths},\"water\":{drops},\"toppled\":{toppled}"
+  expect tab.stored(:local, "records") == `{"best":{"broken_road":{` + score + `}}}`
 }
 
 test "holding ↑ sends the wave down the far branch alone, where the last drop is" {

@@ -81,6 +81,9 @@ pub fn Run.advance(edit self, controls: Controls) {
       and @wave.toppled.has(@runner.index)
   }
 
+  // The sand can't take a runner who's in the air, so a last-moment leap is an escape.
+  claim if old @ending is none and @ending?.fate == :swallowed { @runner.flight is none }
+
   // Water is collected on foot, from a domino that's still nearly upright.
   claim if old @ending is none {
     every index in 0..@wave.pieces.size {
