@@ -34,5 +34,6 @@ fn steer(run: Run, tactic: Tactic) -> Steer {
 
 // Plays a run to its end, or for five minutes.
 pub fn play(edit run: Run, tactic: Tactic) {
-  while run.ending is none and run.tick < 36_000 { run.advance(controls(run, tactic)) }
+  last_tick = run.tick + 36_000
+  while run.ending is none and run.tick < last_tick { run.advance(controls(run, tactic)) }
 }

@@ -77,6 +77,14 @@ test "whatever a player does partway through, the run can be played on to an end
   expect run.ending is not none
 }
 
+test "a run can be played on after a long wait at the start" {
+  var run = Run(Desert(Recipe { seed: 0, forks: 1, has_devils: true }))
+  for _ in 0..33_214 { run.advance(Controls {}) }
+
+  play(edit run, :steer_to_side_branch)
+  expect run.ending?.fate == :arrived
+}
+
 test "a runner who never hangs back is sometimes caught by a devil" {
   var caught = 0
   for seed in 0..10 {
