@@ -35,9 +35,6 @@ pub proof fn sine_leads_cosine(angle: Tilt, far: Int, near: Size, length: Size) 
   claim times_cosine(far, angle) - times_cosine(near, angle) <= times_sine(length, angle) + 1
 
   sine_past_45_degrees(angle)
-  spec cosine = sine(right_angle - angle)
-  prove (far - near) * cosine <= length * cosine
-  prove length * cosine <= length * sine(angle)
 }
 
 // The small angle through which a rod of this length turns as its end moves by `distance`.

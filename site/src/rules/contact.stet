@@ -82,6 +82,9 @@ pub proof fn a_short_gap_is_bridged(from: Body, to: Body) {
   claim touches(from, to) and is_crossable(from, to)
 
   prove edge_to_back(from, to) <= 0 by { angle.sine_past_45_degrees(from.pose.tilt) }
+
+  // Past 45 degrees, a domino's front is below any heel that's as high as the gap is wide. The 10
+  // is room for rounding.
   prove front_to_heel(from, to) <= 0 by {
     angle.sine_leads_cosine(
       from.pose.tilt,
@@ -89,7 +92,6 @@ pub proof fn a_short_gap_is_bridged(from: Body, to: Body) {
       thickness,
       to.domino.height - 10,
     )
-    angle.sine_past_45_degrees(from.pose.tilt)
   }
 }
 

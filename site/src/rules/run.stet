@@ -111,6 +111,13 @@ pub fn Run.advance(edit self, controls: Controls) {
   }
 
   @runner.advance(@wave, controls)
+
+  // Standing neighbors are out of reach, so this can't have been a step.
+  prove if not @wave.toppled.has(old @runner.index) and not @wave.toppled.has(@runner.index) {
+    @runner.index == old @runner.index
+      or can_leap(@wave, old @runner.index, old @feet().x, @runner.index)
+  }
+
   @wave.advance(@runner.load())
   if @has_begun() { @race_ticks += 1 }
   if @is_at_water() { @water.add(@runner.index) }
