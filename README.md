@@ -25,28 +25,43 @@ There are six crossings, from dawn to night, and a wild desert for each seed fro
 
 These are proved for every course and every input, of calls that return.
 
-- **A domino starts falling only when a neighbor touches it or the runner tips it.** It always does then, and it never rises again. The runner can't tip one from the air, or while hanging back.
-- **Each domino is counted once.** The count is the size of the set of those that have started to fall, and one that isn't in the set hasn't moved.
+- **A domino starts falling only when a neighbor touches it or the runner tips it.** It always does then, and it never rises again. That neighbor was already falling. Running on a domino always tips it, and the runner can't tip one from the air, or while hanging back.
+- **Each domino is counted once.** The count is the size of the set of those that have started to fall, and one that isn't in the set hasn't moved. A run's count is that size until the run ends, and its score has the count at the ending. It's never more than the course has.
 - **At a fork, contact decides which branches fall.** That's the first rule, which makes no exception for forks. A domino never touches one that's further off than its own height, or that it has been steered clear of.
-- **Standing dominoes are too far apart to cross.** The runner leaves a domino only by stepping to a neighbor that's within a stride, or by leaping to the other branch, and standing neighbors are never within a stride.
-- **Each course has a route from end to end whose gaps are all short enough to carry the wave.** A domino that falls straight has closed such a gap by the time it leans 45 degrees.
+- **A fork on the route topples at least one branch,** after any steering, partial or reversed. No other kind of domino can be steered.
+- **Each course has a route from end to end whose gaps are all short enough to carry the wave.** However a falling domino is ridden, it turns on every tick until it leans 64 degrees or a neighbor ahead has toppled. By 45 degrees, each neighbor that's in its way across such a gap has toppled.
+- **Standing dominoes are too far apart to cross.** The runner leaves a domino only by stepping to a neighbor that's within a stride, or by leaping, and standing neighbors are never within a stride.
+- **A leap lands on the other branch of the same fork,** on the nearest domino that has sunk no more than 0.9 m, and only if its heel is within 7 m along the row at take-off. A runner on foot who asks for such a leap makes it.
 - **Running puts your weight forward and hanging back puts it behind.** In the formula for a fall's speed, weight in front always adds speed and weight behind always takes some away, down to a creep.
-- **A result doesn't change once the run has ended,** and merging it into a record never loses a star.
+- **A run is scored for what happened in it.** Water is collected just when the runner stands on its domino, and that leans 24 degrees or less. The clock counts each tick from the first fall. Only a runner who rides the last domino arrives, and only one on foot is swallowed.
+- **A result doesn't change once the run has ended.** Merging it into a record keeps the best of each figure, never loses a star, and leaves every other level's record alone. No two levels share a record, and nothing saves one but `play` in game.stet, which moves the player's run on.
+- **Every wild desert has the same recipe,** with the seed that it's named for.
 
-These are only tested.
+### Where the proofs stop
 
-- That the formula for contact matches real geometry, and that a domino doesn't pass through the one it leans on.
-- That a wave really does travel the whole route, that fallen dominoes sink, and that weight changes the wave's pace by enough to matter.
-- That a seed always gives the same desert, and that its rows vary, fork around rocks and meet again.
+"Touches" and "within a stride" mean what the formulas in contact.stet say. That these match real geometry is only tested, against rectangles drawn with real sines, and to within 30 mm. The tests try generated heights, gaps, tilts and depths, and each step and push of erratic play. The formulas allow for both dominoes' heights, and for a neighbor that has sunk away. They leave out three things:
+
+- A domino that sinks first goes down through its neighbor, and counts as level with it.
+- If the next domino leans further than the one behind, only the top edge of the one behind can meet it. So the two can overlap at the foot.
+- Across the row, they only ask whether the top of one domino overlaps the foot of the other. A stride is measured in the side view, between the dominoes and not between footprints.
+
+A leap is measured between points that footing.stet works out, and it's only tested that they lie on the dominoes as drawn. The wave is proved to pass on one domino at a time. That it reaches the oasis is only tested, and it can be steered into a broken branch and end there. The lemmas about contact say nothing of lengths near 10^15 mm, where the arithmetic would overflow.
+
+### Only tested
+
+- That a domino doesn't pass through the one it leans on, until they sink.
+- That fallen dominoes sink, that only the domino under the runner feels their weight, and that it changes the wave's pace by enough to matter.
+- That a seed gives the desert that it always has. The six crossings and 500 or so wild deserts are compared with fixed fingerprints, and one run of each crossing with a fixed time.
+- That a desert's rows vary, fork around rocks and meet again, and that each of its forks is on the route.
 - That steering a fork topples the branch you chose, and that a stalled wave can be escaped by a leap. You can still be too late, if the other branch has fallen and sunk.
 - That deserts can be crossed, dust devils and all. A program plays a few dozen seeds with a player's controls, and wins every star of the six crossings while deciding five times a second.
-- The page: its keys, pads, figures, hints, map, pause and records.
+- The page: its keys, pads, hints, map and pause, that an address opens its desert, and that it shows and saves the run's figures.
 
 Tests check that dominoes are drawn where the rules have them, and which sounds are called for. The rest of the picture was checked by eye, and nobody has listened to the sound.
 
 ## The code
 
-- site/src/rules/ is the game without the page, in whole millimeters and 120 ticks a second. Read it in this order: domino, course, contact, weight, wave, runner, run.
+- site/src/rules/ is the game without the page, in whole millimeters and 120 ticks a second. Read it in this order: domino, course, contact, weight, wave, footing, runner, run. outline.tests has the real geometry that the tests go by.
 - site/src/picture/ draws a run, starting from scene.stet.
 - site/src/game.stet has the state and the loop, and the views are beside it.
 
