@@ -1,4 +1,4 @@
-import ./course { Course, Rank, Slab }
+import ./course { Beside, Course, Rank, Slab }
 import ./weight { ticks_per_second }
 
 const forward = Controls { pace: :forward }
@@ -85,4 +85,27 @@ test "an ending has the tick and the place at which the sand or the oasis was re
   } else {
     expect run.ending?.fate == :swallowed and before.feet().z >= -600 > run.feet().z
   }
+}
+
+test "a leap to a dead end that lies flat is refused before the sand could take the runner" {
+  // The far branch ends with its first domino, 2, and the near one begins with 3.
+  near = Slab { y: -3300, lane: :near }
+  whole = Rank { main: near, beside: Beside.slab(Slab { y: 3300, lane: :far }) }
+  broken = Rank { main: near, beside: :rubble(3300) }
+  course = Course([Rank { main: Slab { width: 5000, lane: :fork } }, whole, broken, broken])
+  var run = Run(Desert { course }), deepest = 0
+  while run.runner.index != 3 { run.advance(forward) }
+
+  while run.wave.pieces[2].pose.sunk < 1000 {
+    run.advance(Controls { pace: :back })
+    if run.runner.flight is not none or run.runner.leap_target(run.wave) != 2 { continue }
+    deepest = run.wave.pieces[2].pose.sunk
+    var leaper = copy run
+    leaper.advance(Controls { leap: true })
+    while leaper.runner.flight is not none { leaper.advance(Controls {}) }
+
+    expect leaper.runner.index == 2 and leaper.ending is none
+  }
+
+  expect deepest > 500
 }
