@@ -37,6 +37,14 @@ pub proof fn sine_leads_cosine(angle: Tilt, far: Int, near: Size, length: Size) 
   sine_past_45_degrees(angle)
 }
 
+// A point that's well up a domino is lowest when that lies flat.
+pub proof fn lowest_when_flat(angle: Tilt, up: Int, back: Int) {
+  require 6000 <= up <= 9600 and 0 <= back <= 1300
+  claim times_cosine(up, angle) + times_sine(back, angle) >= back - 1
+
+  prove 4 * sine(right_angle - angle) + sine(angle) >= unit - 1
+}
+
 // The small angle through which a rod of this length turns as its end moves by `distance`.
 pub fn sweep(distance: Int, length: Int) -> Int { distance * 572_958 / length }
 

@@ -16,6 +16,19 @@ const deepest_landing = 900
 pub data Point { x: Int, y: Int, z: Int }
 
 pub fn point_on(wave: Wave, index: Int, along: Int) -> Point {
+  // However a domino leans, its top is no lower than it would be if it lay flat.
+  claim if 0 <= along <= thickness {
+    result.z >= thickness - along - wave.pieces[index].pose.sunk - 1
+  } by {
+    if 0 <= along <= thickness {
+      angle.lowest_when_flat(
+        wave.pieces[index].pose.tilt,
+        wave.course.dominoes[index].height,
+        thickness - along,
+      )
+    }
+  }
+
   body = wave.body(index)
   (tilt, height) = (body.pose.tilt, body.domino.height)
   back = thickness - max(along, 0)

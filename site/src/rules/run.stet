@@ -2,9 +2,10 @@
 import ./angle { degree }
 import ./desert { Desert }
 import ./devil { Devil }
+import ./domino { thickness }
 import ./footing { Point, can_leap }
 import ./runner { Controls, Runner, can_move, wobble_limit }
-import ./wave { Wave, is_pushed }
+import ./wave { Wave, is_pushed, sinking_per_tick }
 
 // Water hangs just above a standing domino, so it's out of reach once that leans further than this.
 pub const last_water_tilt = 24 * degree
@@ -36,6 +37,22 @@ pub type Run {
     0 <= index < @wave.pieces.size and @wave.course.dominoes[index].has_water
   }
   claim if @ending is some(ending) { 0 <= ending.toppled <= @wave.toppled.size }
+  claim @ending is not none or will_land_clear(@wave, @runner)
+
+// However a leaper's domino falls, it can't sink far enough to lose them before they're on it. At
+// worst it lies flat, and then their feet are `thickness - along` above its pivot.
+spec fn will_land_clear(wave: Wave, runner: Runner) -> Bool {
+  if runner.flight is some(flight) and flight.jump == :leap {
+    0 <= runner.index < wave.pieces.size
+      and 0 <= runner.along <= thickness
+      and 0 <= flight.ticks < flight.jump.ticks
+      and wave.pieces[runner.index].pose.sunk
+          + sinking_per_tick * (flight.jump.ticks - flight.ticks)
+        < thickness - runner.along + quicksand_depth
+  } else {
+    true
+  }
+}
 
 pub fn Run.new(desert: Desert) -> Run {
   claim result.toppled() == 0 and result.water.size == 0 and result.race_ticks == 0
@@ -83,6 +100,9 @@ pub fn Run.advance(edit self, controls: Controls) {
 
   // The sand can't take a runner who's in the air, so a last-moment leap is an escape.
   claim if old @ending is none and @ending?.fate == :swallowed { @runner.flight is none }
+
+  // Nor does a leap ever put them down in quicksand.
+  claim if old @ending is none and old @runner.flight?.jump == :leap { @ending?.fate != :swallowed }
 
   // Water is collected on foot, from a domino that's still nearly upright.
   claim if old @ending is none {

@@ -10,7 +10,7 @@ pub const last_steering_tilt = 22 * degree
 const veer_per_tick = 45
 
 const sinking_tilt = 64 * degree
-const sinking_per_tick = 16
+pub const sinking_per_tick = 16
 
 pub type Steer = Int where -1 <= it <= 1
 
@@ -102,6 +102,10 @@ pub fn Wave.advance(edit self, load: Load?) {
   // No domino ever rises again.
   claim have_only_fallen(old @pieces, @pieces, old @toppled)
 
+  claim every index, piece in @pieces {
+    piece.pose.sunk <= (old @pieces)[index].pose.sunk + sinking_per_tick
+  }
+
   // However it's ridden, a domino keeps falling at least until a neighbor has toppled.
   claim every index in old @toppled {
     keeps_falling(@course, old @toppled, index, (old @pieces)[index], @pieces[index])
@@ -111,6 +115,10 @@ pub fn Wave.advance(edit self, load: Load?) {
   for index in reverse 0..@pieces.size {
     invariant every at, piece in @pieces { can_lie(@course.dominoes[at], piece.pose) }
     invariant every at in 0..index { @pieces[at].pose == (old @pieces)[at].pose }
+    invariant every at, piece in @pieces {
+      piece.pose.sunk <= (old @pieces)[at].pose.sunk + sinking_per_tick
+    }
+
     invariant every done in index..@pieces.size {
       not @toppled.has(done)
         or keeps_falling(@course, @toppled, done, (old @pieces)[done], @pieces[done])
@@ -186,6 +194,7 @@ fn fall(course: Course, edit pieces: [Piece], toppled: Set<Int>, index: Int, loa
   require toppled.has(index)
   claim have_only_fallen(old pieces, pieces, toppled)
   claim keeps_falling(course, toppled, index, (old pieces)[index], pieces[index])
+  claim pieces[index].pose.sunk <= (old pieces)[index].pose.sunk + sinking_per_tick
   claim if can_lie(course.dominoes[index], (old pieces)[index].pose) {
     can_lie(course.dominoes[index], pieces[index].pose)
   }
