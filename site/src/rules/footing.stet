@@ -11,7 +11,7 @@ import ./wave { Wave }
 const leap_range = 7000
 
 // A domino that has sunk further than this would be gone before the runner came down on it.
-const deepest_landing = 900
+const deepest_landing = 650
 
 pub data Point { x: Int, y: Int, z: Int }
 
@@ -78,7 +78,7 @@ pub spec fn can_leap(wave: Wave, from: Int, x: Int, to: Int) -> Bool {
   (lanes is (:far, :near) | (:near, :far))
     and (every between in min(from, to)..max(from, to) { dominoes[between].lane is :far | :near })
     and leap_length(wave, x, to) <= 7000
-    and wave.pieces[to].pose.sunk <= 900
+    and wave.pieces[to].pose.sunk <= 650
 }
 
 spec fn leap_length(wave: Wave, x: Int, to: Int) -> Int { (point_on(wave, to, 0).x - x).abs() }
