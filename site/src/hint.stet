@@ -1,7 +1,7 @@
 // The line of advice that's shown during a run.
-import ./rules/outlook { next_dead_end, next_devil, next_fork }
+import ./rules/outlook { is_dead_end, next_dead_end, next_devil, next_fork }
 import ./rules/run { Run }
-import ./rules/runner { wobble_limit }
+import ./rules/runner { leap_memory, wobble_limit }
 import ./rules/wave { last_steering_tilt }
 
 pub table Hint | words: Str                                  | is_urgent: Bool {
@@ -17,6 +17,19 @@ pub table Hint | words: Str                                  | is_urgent: Bool {
 
 // The most pressing comes first.
 pub fn hint_for(run: Run) -> Hint? {
+  spec is_at_dead_end = run.ending is none and is_dead_end(run.wave, run.runner.index)
+  spec has_ring = run.runner.leap_target(run.wave) is not none
+
+  // Space is asked for only if there's somewhere to land, and the press would last until touchdown.
+  claim if result == :leap {
+    has_ring
+      and if run.runner.flight is some(flight) { flight.jump.ticks - flight.ticks < leap_memory }
+  }
+
+  // On a dead end, a runner is always told of the way out, and never to climb.
+  claim if is_at_dead_end and has_ring and run.runner.flight?.jump != :leap { result == :leap }
+  claim if is_at_dead_end { result != :climb }
+
   if run.ending is not none { return none }
   index = run.runner.index
   dead_end = next_dead_end(run)

@@ -23,7 +23,7 @@ const top_speed = 55
 const climbing_speed = 110
 
 // A leap that's asked for in the middle of a step is remembered for this many ticks.
-const leap_memory = 30
+pub const leap_memory = 30
 
 pub data Runner {
   // This is the domino that the runner is on, or is in the air toward.
