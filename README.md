@@ -32,6 +32,7 @@ These are proved for every course and every input, of calls that return.
 - **Each course has a route from end to end whose gaps are all short enough to carry the wave.** However a falling domino is ridden, it turns on every tick until it leans 64 degrees or a neighbor ahead has toppled. By 45 degrees, each neighbor that's in its way across such a gap has toppled.
 - **Standing dominoes are too far apart to cross.** The runner leaves a domino only by stepping to a neighbor that's within a stride, or by leaping, and standing neighbors are never within a stride.
 - **A leap lands on the other branch of the same fork,** on the nearest domino that has sunk no more than 0.65 m, and only if its heel is within 7 m along the row at take-off. A runner on foot who asks for such a leap makes it, and the sand never takes them as they touch down.
+- **The hint to leap can be followed.** It's given only when there's a ring, and a press would be remembered until the runner is on foot. A runner who's standing on a dead end and has a ring always gets it.
 - **Running puts your weight forward and hanging back puts it behind.** In the formula for a fall's speed, weight in front always adds speed and weight behind always takes some away, down to a creep.
 - **A run is scored for what happened in it.** Water is collected just when the runner stands on its domino, and that leans 24 degrees or less. The clock counts each tick from the first fall. Only a runner who rides the last domino arrives, and only one on foot is swallowed.
 - **A result doesn't change once the run has ended.** Merging it into a record keeps the best of each figure, never loses a star, and leaves every other level's record alone. No two levels share a record, and nothing saves one but `play` in game.stet, which moves the player's run on.

@@ -10,6 +10,7 @@ pub table Hint | words: Str                                  | is_urgent: Bool {
   fork         | "Hold ↑ or ↓ to steer the teal domino, or neither to topple both ways." | false
   break_ahead  | "The wave stops at the red domino. Get ready to leap." | false
   devil        | "Dust devil! Hurry past, or hold ← to stall until it crosses." | false
+  stranded     | "The wave stops here, and the other branch is out of reach." | false
   leap         | "Leap! Press Space."                        | true
   ease_off     | "Let go of → to get your balance!"          | true
   climb        | "You’re sinking! Hold → to climb the wave." | true
@@ -33,8 +34,12 @@ pub fn hint_for(run: Run) -> Hint? {
   if run.ending is not none { return none }
   index = run.runner.index
   dead_end = next_dead_end(run)
-  if dead_end == index { return :leap }
+  if dead_end == index and run.runner.would_leap(run.wave) { return :leap }
   if run.runner.wobble > wobble_limit * 6 / 10 and run.runner.pace == :forward { return :ease_off }
+  if dead_end == index {
+    return if run.runner.flight is none { :stranded } else { :break_ahead }
+  }
+
   if run.wave.pieces[index].pose.sunk > 0 { return :climb }
   if not run.has_begun() { return :begin }
   if dead_end is not none { return :break_ahead }

@@ -48,7 +48,7 @@ test "a runner who gets to a dead end after the other branch has sunk isn't told
   }
 
   expect run.runner.leap_target(run.wave) is none
-  expect hint_for(run) != Hint.leap
+  expect hint_for(run) == Hint.stranded
 }
 
 test "a runner who leaps onto a dead end isn't told to leap until Space would be remembered" {

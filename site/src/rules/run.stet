@@ -45,7 +45,7 @@ spec fn will_land_clear(wave: Wave, runner: Runner) -> Bool {
   if runner.flight is some(flight) and flight.jump == :leap {
     0 <= runner.index < wave.pieces.size
       and 0 <= runner.along <= thickness
-      and 0 <= flight.ticks < flight.jump.ticks
+      and flight.ticks < flight.jump.ticks
       and wave.pieces[runner.index].pose.sunk
           + sinking_per_tick * (flight.jump.ticks - flight.ticks)
         < thickness - runner.along + quicksand_depth

@@ -14,7 +14,7 @@ pub table Jump | ticks: Int | rise: Int {
   leap         | 72         | 3200
 }
 
-pub data Flight { jump: Jump, from: Point, ticks: Int = 0 }
+pub data Flight { jump: Jump, from: Point, ticks: Size = 0 }
 
 // Leaning out over a gap hurries the fall, but at this much wobble the runner goes over the edge.
 pub const wobble_limit = 1200
@@ -115,6 +115,12 @@ fn Runner.wobble_change(self) -> Int {
 }
 
 pub fn Runner.leap_target(self, wave: Wave) -> Int? { leap_target(wave, @index, @feet(wave).x) }
+
+// Whether there's somewhere to land, and a leap that was asked for now wouldn't be forgotten first.
+pub fn Runner.would_leap(self, wave: Wave) -> Bool {
+  ticks_left = if @flight is some(flight) { flight.jump.ticks - flight.ticks } else { 0 }
+  ticks_left < leap_memory and @leap_target(wave) is not none
+}
 
 // A quarter of the runner's effect comes from where they stand, and the rest from how they lean.
 pub fn Runner.load(self) -> Load? {
