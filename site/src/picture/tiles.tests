@@ -29,3 +29,21 @@ test "a fork is teal, and only the domino before a break is red" {
   expect List.filled_by(7, index => glaze_of(wave, index))
     == [:ivory, :teal, :red, :ivory, :ivory, :ivory, :ivory]
 }
+
+test "a fork that leaves a branch standing isn't drawn falling through it" {
+  branches = Rank {
+    spacing: 40,
+    main: Slab { y: -3300, lane: :near },
+    beside: Beside.slab(Slab { y: 3300, lane: :far }),
+  }
+
+  var wave = Wave(Course([Rank { main: Slab { width: 5000, lane: :fork } }, branches]))
+  wave.advance(Load { index: 1, weight: 1 })
+  for _ in 0..each(20, 40) { wave.advance(Load { index: 1, weight: 0, steer: 1 }) }
+  while wave.pieces[1].pose.sunk == 0 { wave.advance(none) }
+
+  // Nearly halfway up the fork, its near edge is level with the near branch's first domino.
+  (edge, branch) = (Tile(wave, 1).at(0.0, 0.0, 0.46), Tile(wave, 3))
+  expect not wave.toppled.has(3) and branch.at(1.0, 1.0, 0.0).x < edge.x < branch.pivot.x
+  expect edge.y > branch.at(1.0, 1.0, 0.0).y - 0.001
+}
