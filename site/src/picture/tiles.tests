@@ -1,7 +1,7 @@
 import ../rules/course { Beside, Course, Rank, Slab }
 import ../rules/desert { Desert, Recipe }
 import ../rules/footing { point_on }
-import ../rules/wave { Load }
+import ../rules/wave { Load, Steer }
 import ./camera { place }
 
 test "a domino is drawn where the rules have it, as it falls, veers and sinks" {
@@ -46,4 +46,49 @@ test "a fork that leaves a branch standing isn't drawn falling through it" {
   (edge, branch) = (Tile(wave, 1).at(0.0, 0.0, 0.46), Tile(wave, 3))
   expect not wave.toppled.has(3) and branch.at(1.0, 1.0, 0.0).x < edge.x < branch.pivot.x
   expect edge.y > branch.at(1.0, 1.0, 0.0).y - 0.001
+}
+
+// Whether a point on a grid over the front or back of one tile is inside another that's upright, by
+// more than the 30 mm that the rules' sines may be out.
+fn Tile.cuts_into(self, standing: Tile) -> Bool {
+  (low, high) = (standing.at(1.0, 0.0, 0.0), standing.at(0.0, 1.0, 1.0))
+  for back in [0.0, 1.0] {
+    for across in 0..=2 {
+      for up in 0..=20 {
+        Vector { x, y, z } = @at(back, F64(across) / 2.0, F64(up) / 20.0)
+        if low.x + 0.03 < x < high.x - 0.03
+            and low.y + 0.03 < y < high.y - 0.03
+            and low.z < z < high.z - 0.03 {
+          return true
+        }
+      }
+    }
+  }
+
+  false
+}
+
+test "however a fork is steered, no domino is drawn inside one that's left standing" (
+  seed: u32,
+  steer: Steer,
+  steering_ticks: u8,
+) {
+  var wave = Wave(Desert(Recipe { seed, forks: 1, widest_spacing: 64 }).course)
+  dominoes = copy wave.course.dominoes
+  fork = dominoes.find_where(domino => domino.lane == :fork) else panic("no fork")
+  wave.advance(Load { index: fork - 1, weight: 1 })
+  while not wave.toppled.has(fork) { wave.advance(none) }
+  for _ in 0..steering_ticks % 48 { wave.advance(Load { index: fork, weight: -60, steer }) }
+
+  while not wave.pieces[wave.course.last()].is_buried() {
+    for _ in 0..10 { wave.advance(none) }
+
+    for falling in wave.toppled {
+      if wave.pieces[falling].is_buried() { continue }
+      for index, domino in dominoes {
+        if wave.toppled.has(index) or (domino.x - dominoes[falling].x).abs() > 12_000 { continue }
+        expect not Tile(wave, falling).cuts_into(Tile(wave, index))
+      }
+    }
+  }
 }
