@@ -44,13 +44,13 @@ These are proved for every course and every input, of calls that return.
 
 - A domino that sinks first goes down through its neighbor, and counts as level with it.
 - If the next domino leans further than the one behind, only the top edge of the one behind can meet it. So the two can overlap at the foot.
-- Across the row, they only ask whether the top of one domino overlaps the foot of the other. A stride is measured in the side view, between the dominoes and not between footprints.
+- A stride is measured in the side view, between the dominoes and not between footprints.
 
 A leap is measured between points that footing.stet works out, and it's only tested that they lie on the dominoes as drawn. The wave is proved to pass on one domino at a time. That it reaches the oasis is only tested, and it can be steered into a broken branch and end there. The lemmas about contact say nothing of lengths near 10^15 mm, where the arithmetic would overflow.
 
 ### Only tested
 
-- That a domino doesn't pass through the one it leans on, until they sink.
+- That a domino doesn't pass through the one it leans on, until they sink, and that none is drawn inside one that's standing, however a fork is steered.
 - That fallen dominoes sink, that only the domino under the runner feels their weight, and that it changes the wave's pace by enough to matter.
 - That a seed gives the desert that it always has. The six crossings and 500 or so wild deserts are compared with fixed fingerprints, and one run of each crossing with a fixed time.
 - That a desert's rows vary, fork around rocks and meet again, and that each of its forks is on the route.

@@ -83,7 +83,7 @@ fn tile_prop(wave: Wave, index: Int) -> Prop {
   // A fork that has been steered far comes down behind the near branch, as if it were in the far
   // one.
   pose = wave.pieces[index].pose
-  if pose.veer > widest_veer / 2 and pose.tilt > last_steering_tilt {
+  if pose.veer >= widest_veer / 2 and pose.tilt > last_steering_tilt {
     return Prop { shape: :tile(tile), foot: foot + Vector { x: 1.0 }, layer: 1 }
   }
 

@@ -27,11 +27,10 @@ pub fn Tile.new(wave: Wave, index: Int) -> Tile {
     index,
     pivot: Vector {
       x: meters(body.domino.x),
-      y: meters(body.domino.y),
+      y: meters(body.domino.y + body.pose.veer),
       z: -meters(body.pose.sunk),
     },
-    up: Vector { x: tilt.sin(), z: tilt.cos() } * meters(body.domino.height)
-      + Vector { y: meters(body.pose.veer) },
+    up: Vector { x: tilt.sin(), z: tilt.cos() } * meters(body.domino.height),
     back: Vector { x: -tilt.cos(), z: tilt.sin() } * meters(thickness),
     across: Vector { y: meters(body.domino.width) },
   }

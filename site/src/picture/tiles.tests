@@ -80,7 +80,7 @@ test "however a fork is steered, no domino is drawn inside one that's left stand
   while not wave.toppled.has(fork) { wave.advance(none) }
   for _ in 0..steering_ticks % 48 { wave.advance(Load { index: fork, weight: -60, steer }) }
 
-  while not wave.pieces[wave.course.last()].is_buried() {
+  while wave.toppled.keys().any(index => not wave.pieces[index].is_buried()) {
     for _ in 0..10 { wave.advance(none) }
 
     for falling in wave.toppled {

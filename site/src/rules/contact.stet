@@ -4,7 +4,7 @@ import ./domino { Domino, carries, gap, lines_up, stride, thickness }
 
 pub const widest_veer = 1800
 
-// How far the top of a domino has been steered toward the far side.
+// How far a domino has been steered toward the far side. The whole of it slides, foot and all.
 pub type Veer = Int where -widest_veer <= it <= widest_veer
 
 pub const buried_depth = 6000

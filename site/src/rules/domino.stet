@@ -38,7 +38,7 @@ pub data Domino {
 // The open space between two standing dominoes.
 pub fn gap(from: Domino, to: Domino) -> Int { to.x - thickness - from.x }
 
-// Whether `from` would meet `to` or pass beside it, if its top were `veer` off to the side.
+// Whether `from` would meet `to` or pass beside it, if it were `veer` off to the side.
 pub fn lines_up(from: Domino, to: Domino, veer: Int = 0) -> Bool {
   2 * (from.y + veer - to.y).abs() < from.width + to.width
 }

@@ -35,7 +35,7 @@ pub fn point_on(wave: Wave, index: Int, along: Int) -> Point {
   up = height + min(along, 0)
   Point {
     x: body.domino.x + times_sine(up, tilt) - times_cosine(back, tilt),
-    y: body.domino.y + body.pose.veer * up / height,
+    y: body.domino.y + body.pose.veer,
     z: times_cosine(up, tilt) + times_sine(back, tilt) - body.pose.sunk,
   }
 }
