@@ -82,3 +82,23 @@ test "the sound stays off after a reload, until M turns it on" {
   tab.press("m")
   expect tab.attribute("Mute", "aria-pressed") == "false"
 }
+
+test "holding Escape leaves the game paused" {
+  tab = start_crossing()
+  hold(tab, "right", 550ms)
+  tab.key_down("escape")
+  wait(500ms)
+  tab.key_repeat("escape")
+  wait(2s)
+  expect tab.is_visible(role(:dialog, "Paused")) and figures(tab)[2] == "0.5 s"
+}
+
+test "Space that's still held from a last try at a leap doesn't dismiss the result" {
+  tab = start_crossing()
+  hold(tab, "right", 200ms)
+  tab.key_down("space")
+  wait(8s)
+  tab.key_repeat("space")
+  tab.key_up("space")
+  expect tab.texts(css("dialog h2")) == ["Swallowed by the sand"]
+}
