@@ -1,4 +1,4 @@
-import test_tabs { css, role, wait }
+import test_tabs { becomes_true, css, role, wait }
 import ./helpers { figures, hold, open_game, start_crossing }
 
 with test_tabs
@@ -101,4 +101,33 @@ test "Space that's still held from a last try at a leap doesn't dismiss the resu
   tab.key_repeat("space")
   tab.key_up("space")
   expect tab.texts(css("dialog h2")) == ["Swallowed by the sand"]
+}
+
+test "on any screen, a key that repeats opens and closes nothing more than its first press did" {
+  set_time_limit(300s)
+  screen = each("run", "pause", "ending")
+  tab = open_game()
+  for key in ["escape", "space", "enter", "p", "r"] {
+    tab.visit("/?seed=9")
+    wait(200ms)
+    hold(tab, "right", 200ms)
+    if screen == "pause" { tab.press("p") }
+    if screen == "ending" {
+      expect becomes_true(8s, () => tab.count(css(".hints .urgent")) == 1)
+      expect becomes_true(8s, () => tab.count(css(".hints .urgent")) == 0)
+    }
+
+    // After an ending, the result comes up while the key is down.
+    tab.key_down(key)
+    wait(if screen == "ending" { 2s } else { 200ms })
+    shown = tab.texts(css("h1, dialog h2"))
+    for _ in 0..3 {
+      tab.key_repeat(key)
+      expect tab.texts(css("h1, dialog h2")) == shown
+    }
+
+    // Space went down on Resume, so that's rightly pressed as it comes up.
+    tab.key_up(key)
+    expect (tab.texts(css("h1, dialog h2")) != shown) == (screen == "pause" and key == "space")
+  }
 }
