@@ -16,7 +16,7 @@ fn key_down(event: KeyEvent) {
   if control_for(event.code) is some(control) {
     event.prevent_default()
     game.press(event.code, control)
-  } else if event.key == "Escape" {
+  } else if event.key == "Escape" and not event.repeat {
     event.prevent_default()
     game.pause()
   } else {

@@ -16,7 +16,12 @@ var listener = shortcuts.Listener()
 
 // A dialog keeps its keys to itself, so each one calls this as well as the page.
 pub fn hear_shortcut(event: KeyEvent) {
-  if event.repeat { return }
+  // A key that was held before a card came up mustn't close it, or press its button.
+  if event.repeat {
+    if event.key is "Escape" | " " { event.prevent_default() }
+    return
+  }
+
   match @listener.press(event, commands) else return {
     :pause => if game.screen == :paused { game.resume() } else { game.pause() }
     :restart => game.restart()
