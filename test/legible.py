@@ -1,21 +1,30 @@
 #!/usr/bin/env python3
 # Takes pictures of the page, and checks that its words stand out from what's behind them. A page
 # test can't do this, since it sees no colors but the canvas's.
-import collections, re, struct, subprocess, sys, zlib
+import collections, itertools, re, struct, subprocess, sys, zlib
 
 LEAST_CONTRAST = 4.5
-FAILED_SAVE = 'tab.click("First Light"); tab.set_storage_full(true); tab.click("Mute")'
+START = 'tab.click("First Light")'
+FAILED_SAVE = START + '; tab.set_storage_full(true); tab.click("Mute")'
+NOTICE = "#notices p > *"
+CARD = "dialog :is(h2, p, li, kbd, button)"
 
 # Each screen has the steps that lead to it from the menu, and the elements to read there.
 SCREENS = {
-    "failed-save-on-a-card": (FAILED_SAVE + '; tab.press("p")', "#notices p > *"),
+    "menu": ("wait(1s)", ".menu :is(h1, p, strong, small, input, .wild button)"),
+    "run": (START, ".hud :is(h1, dt, dd), .hints p, .pad span"),
+    "pause": (START + '; tab.press("p")', CARD),
+    "result": (START + '; hold(tab, "right", 200ms); wait(8s)', CARD),
+    "failed-save": (FAILED_SAVE, NOTICE),
+    "failed-save-on-a-card": (FAILED_SAVE + '; tab.press("p")', NOTICE),
 }
 
 
-def photograph(name, steps, selector):
+def photograph(name, is_dark, steps, selector):
     """Returns the picture's rows of pixels, and the box of each element that the selector finds."""
     line = (
-        f'tab = open_game(); {steps}; wait(1s); tab.screenshot("{name}"); '
+        f"tab = open_game(); tab.set_dark_mode({str(is_dark).lower()}); "
+        f'{steps}; wait(1s); tab.screenshot("{name}"); '
         f'tab.bounding_boxes(css("{selector}"))'
         '.map(box => "box {box.x} {box.y} {box.width} {box.height};").join("")'
     )
@@ -77,8 +86,9 @@ def contrast(rows, box):
 
 
 faults = []
-for name, (steps, selector) in SCREENS.items():
-    rows, boxes = photograph(name, steps, selector)
+for (screen, (steps, selector)), mode in itertools.product(SCREENS.items(), ["light", "dark"]):
+    name = f"{screen}-{mode}"
+    rows, boxes = photograph(name, mode == "dark", steps, selector)
     for box in boxes:
         if (found := contrast(rows, box)) < LEAST_CONTRAST:
             faults.append(f"{name}: the words at {box} have a contrast of {found:.2f}")
