@@ -4,7 +4,7 @@ A game in a web page, drawn on a 2D canvas. You run along the tops of giant domi
 
     stet run --watch    # serves it at http://127.0.0.1:8080, and needs Node 22.15 or later
     stet prove          # proves the claims
-    stet test           # runs the tests, of which the page's need Chromium
+    stet test           # runs the tests, of which the page's need Chromium, and with --scripts Python
     stet release        # writes the site to site/dist
 
 ## How to play
@@ -56,7 +56,7 @@ A leap is measured between points that footing.stet works out, and it's only tes
 - That a desert's rows vary, fork around rocks and meet again, and that each of its forks is on the route.
 - That steering a fork topples the branch you chose, and that a stalled wave can be escaped by a leap. You can still be too late, if the other branch has fallen and sunk.
 - That deserts can be crossed, dust devils and all. A program plays a few dozen seeds with a player's controls, and wins every star of the six crossings while deciding five times a second.
-- The page: its keys, pads, hints, map and pause, that an address opens its desert, and that it shows and saves the run's figures.
+- The page: its keys, pads, other hints, map and pause, that a held key acts once, that an address opens its desert, and that it shows and saves the run's figures. test/legible.py checks the contrast of its words in screenshots, including the warning that a save has failed.
 
 Tests check that dominoes are drawn where the rules have them, and which sounds are called for. The rest of the picture was checked by eye, and nobody has listened to the sound.
 

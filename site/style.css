@@ -26,6 +26,10 @@ button:not(.primary) { color: var(--ink); background: rgb(255 246 232 / 8%); bor
 button:not(.primary):hover { background: rgb(255 246 232 / 18%) }
 button.primary { color: #2a1b3d; background: var(--gold); font-weight: 700 }
 
+/* Stet draws these, as when a save fails. The game's pale ink reaches them, so they need a dark ground. */
+#notices { color: var(--ink); background: #a3162e }
+#notices button { padding-inline: 10px; text-decoration: none }
+
 /* The figures along the top. */
 .hud {
   position: absolute;
