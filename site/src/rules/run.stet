@@ -5,7 +5,7 @@ import ./devil { Devil }
 import ./domino { thickness }
 import ./footing { Point, can_leap }
 import ./runner { Controls, Runner, can_move, wobble_limit }
-import ./wave { Wave, is_pushed, sinking_per_tick }
+import ./wave { Wave, is_pushed, keeps_falling, sinking_per_tick }
 
 // Water hangs just above a standing domino, so it's out of reach once that leans further than this.
 pub const last_water_tilt = 24 * degree
@@ -70,6 +70,21 @@ pub fn Run.advance(edit self, controls: Controls) {
         and @runner.index == index
         and @runner.flight is none
         and controls.pace != :back)
+  }
+
+  // The wave never waits for the runner, even in the air or after the ending.
+  claim every index in 0..@wave.pieces.size {
+    not is_pushed(@wave.course, @wave.pieces, index) or @wave.toppled.has(index)
+  }
+
+  claim every index in old @wave.toppled {
+    keeps_falling(
+      @wave.course,
+      old @wave.toppled,
+      index,
+      (old @wave.pieces)[index],
+      @wave.pieces[index],
+    )
   }
 
   // Running on a domino always tips it.

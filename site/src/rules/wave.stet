@@ -65,6 +65,12 @@ fn body(course: Course, pieces: [Piece], index: Int) -> Body {
 // Whether a neighbor is touching this domino from behind.
 pub fn is_pushed(course: Course, pieces: [Piece], index: Int) -> Bool {
   require pieces.size == course.dominoes.size and 0 <= index < pieces.size
+
+  // The claims about a fall go by this function, so what it means is pinned here.
+  claim result == any before in course.dominoes[index].behind {
+    touches(body(course, pieces, before), body(course, pieces, index))
+  }
+
   claim if pieces[index] == Piece {} and not result {
     every from in 0..pieces.size { not is_due_to_fall(course, pieces, from, index) }
   } by {
@@ -174,7 +180,7 @@ spec fn have_only_fallen(before: [Piece], after: [Piece], toppled: Set<Int>) -> 
 }
 
 // It has turned by a fiftieth of a degree or more, unless it's sinking or has passed the wave on.
-spec fn keeps_falling(
+pub spec fn keeps_falling(
   course: Course,
   toppled: Set<Int>,
   index: Int,
