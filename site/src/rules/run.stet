@@ -3,7 +3,7 @@ import ./angle { degree }
 import ./desert { Desert }
 import ./devil { Devil }
 import ./domino { thickness }
-import ./footing { Point, can_leap }
+import ./footing { Point, can_leap, leap_target }
 import ./runner { Controls, Runner, can_move, wobble_limit }
 import ./wave { Wave, is_pushed, keeps_falling, sinking_per_tick }
 
@@ -94,6 +94,14 @@ pub fn Run.advance(edit self, controls: Controls) {
 
   // Every move is a step that's within a stride, or a leap that's within range.
   claim can_move(old @wave, old @runner, @runner.index)
+
+  // A leap that the player asks for on foot is made, if there's somewhere to land.
+  claim if old @ending is none
+      and controls.leap
+      and old @runner.flight is none
+      and leap_target(old @wave, old @runner.index, old @feet().x) is some(other) {
+    @runner.index == other and @runner.flight?.jump == :leap
+  }
 
   // The only way from one standing domino to another is a leap to the other branch.
   claim if not (old @wave.toppled).has(old @runner.index)

@@ -39,16 +39,16 @@ pub data Runner {
 }
 
 pub fn Runner.advance(edit self, wave: Wave, controls: Controls) {
+  spec nearest = leap_target(wave, old @index, (old self).feet(wave).x)
+
   // The only ways off a domino are a step to a neighbor that's in reach, and a leap across.
   claim can_move(wave, old self, @index)
 
   // A leap goes to the nearest landing place, even if it was asked for a moment ago.
-  claim if @index != old @index and not can_step(wave, old @index, @index) {
-    (old self).leap_target(wave) == @index
-  }
+  claim if @index != old @index and not can_step(wave, old @index, @index) { nearest == @index }
 
   // A leap that's asked for on foot is made at once, if there's somewhere to land.
-  claim if controls.leap and old @flight is none and (old self).leap_target(wave) is some(other) {
+  claim if controls.leap and old @flight is none and nearest is some(other) {
     @index == other and @flight?.jump == :leap
   }
 
