@@ -7,6 +7,14 @@ A game in a web page, drawn on a 2D canvas. You run along the tops of giant domi
     stet test           # runs the tests, of which the page's need Chromium, and with --scripts Python
     stet release        # writes the site to site/dist
 
+## Open questions
+
+The spec leaves these open.
+
+- **Should a leap always be there?** A runner who topples both branches and dawdles on the broken one can find that the other has sunk. The hint says so, and the run is lost. The alternative is to keep a branch from sinking while the runner needs it.
+- **Should a leap be limited across the row?** Only its length along the row is, so it crosses up to 15 m, whatever rock is between. Beside a break, a leap over and a leap back get past one standing gap without tipping anything, which is slower than running. A limit would mean narrower forks, and so different deserts for the same seeds.
+- **Should a step be limited between footprints?** A stride is the 1.1 m between two dominoes. The runner's feet can go nearly 5 m along the row to reach one that's falling, and 3.3 m across at a fork. A step onto a sunken domino can also end in quicksand, where the alternative is to wait at the edge and sink there.
+
 ## How to play
 
 | Key | What it does |
@@ -25,14 +33,14 @@ There are six crossings, from dawn to night, and a wild desert for each seed fro
 
 These are proved for every course and every input, of calls that return.
 
-- **A domino starts falling only when a neighbor touches it or the runner tips it.** It always does then, and it never rises again. That neighbor was already falling. Running on a domino always tips it, and the runner can't tip one from the air, or while hanging back.
+- **A domino starts falling only when a neighbor touches it or the runner tips it.** It always does then, wherever the runner is, and it never rises again. That neighbor was already falling. Running on a domino always tips it, and the runner can't tip one from the air, or while hanging back.
 - **Each domino is counted once.** The count is the size of the set of those that have started to fall, and one that isn't in the set hasn't moved. A run's count is that size until the run ends, and its score has the count at the ending. It's never more than the course has.
 - **At a fork, contact decides which branches fall.** That's the first rule, which makes no exception for forks. A domino never touches one that's further off than its own height, or that it has been steered clear of.
 - **A fork on the route topples at least one branch,** after any steering, partial or reversed. No other kind of domino can be steered.
 - **Each course has a route from end to end whose gaps are all short enough to carry the wave.** However a falling domino is ridden, it turns on every tick until it leans 64 degrees or a neighbor ahead has toppled. By 45 degrees, each neighbor that's in its way across such a gap has toppled.
 - **Standing dominoes are too far apart to cross.** The runner leaves a domino only by stepping to a neighbor that's within a stride, or by leaping, and standing neighbors are never within a stride.
 - **A leap lands on the other branch of the same fork,** on the nearest domino that has sunk no more than 0.65 m, and only if its heel is within 7 m along the row at take-off. A runner on foot who asks for such a leap makes it, and the sand never takes them as they touch down.
-- **The hint to leap can be followed.** It's given only when there's a ring, and a press would be remembered until the runner is on foot. A runner who's standing on a dead end and has a ring always gets it.
+- **The hint to leap is given only when there's somewhere to land,** and the runner is on foot or about to be. One who's on foot on a dead end and can leap always gets it. That a press just before touchdown is remembered is only tested.
 - **Running puts your weight forward and hanging back puts it behind.** In the formula for a fall's speed, weight in front always adds speed and weight behind always takes some away, down to a creep.
 - **A run is scored for what happened in it.** Water is collected just when the runner stands on its domino, and that leans 24 degrees or less. The clock counts each tick from the first fall. Only a runner who rides the last domino arrives, and only one on foot is swallowed.
 - **A result doesn't change once the run has ended.** Merging it into a record keeps the best of each figure, never loses a star, and leaves every other level's record alone. No two levels share a record, and nothing saves one but `play` in game.stet, which moves the player's run on.
@@ -55,7 +63,7 @@ A leap is measured between points that footing.stet works out, and it's only tes
 - That a seed gives the desert that it always has. The six crossings and 500 or so wild deserts are compared with fixed fingerprints, and one run of each crossing with a fixed time.
 - That a desert's rows vary, fork around rocks and meet again, and that each of its forks is on the route.
 - That steering a fork topples the branch you chose, and that a stalled wave can be escaped by a leap. You can still be too late, if the other branch has fallen and sunk.
-- That deserts can be crossed, dust devils and all. A program plays a few dozen seeds with a player's controls, and wins every star of the six crossings while deciding five times a second.
+- That deserts can be crossed, dust devils and all. A program plays a few dozen seeds with a player's controls, and wins every star of the six crossings while deciding five times a second. It isn't perfect: toppling both branches, it brakes too late for a devil in about one wild desert in 300.
 - The page: its keys, pads, other hints, map and pause, that a held key acts once, that an address opens its desert, and that it shows and saves the run's figures. test/legible.py checks the contrast of its words in screenshots, including the warning that a save has failed.
 
 Tests check that dominoes are drawn where the rules have them, and which sounds are called for. The rest of the picture was checked by eye, and nobody has listened to the sound.

@@ -105,6 +105,7 @@ pub fn leap_target(wave: Wave, index: Int, x: Int) -> Int? {
       nearest == leap_range
     }
 
+    // No landing place that has been passed over is nearer than the one that's kept.
     invariant every seen in 0..other {
       not can_leap(wave, index, x, seen)
         or (found is not none and nearest <= leap_length(wave, x, seen))
