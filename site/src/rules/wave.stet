@@ -91,6 +91,7 @@ pub fn is_tipped(index: Int, load: Load?) -> Bool {
 
 pub fn Wave.advance(edit self, load: Load?) {
   claim identical(@course, old @course)
+  claim @toppled.size >= old @toppled.size
 
   // A domino falls when a neighbor pushes it or the runner tips it, and never otherwise.
   claim every index in 0..@pieces.size {
