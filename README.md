@@ -7,14 +7,6 @@ A game in a web page, drawn on a 2D canvas. You run along the tops of giant domi
     stet test           # runs the tests, of which the page's need Chromium, and with --scripts Python
     stet release        # writes the site to site/dist
 
-## Open questions
-
-The spec leaves these open.
-
-- **Should a leap always be there?** A runner who topples both branches and dawdles on the broken one can find that the other has sunk. The hint says so, and the run is lost. The alternative is to keep a branch from sinking while the runner needs it.
-- **Should a leap be limited across the row?** Only its length along the row is, so it crosses up to 15 m, whatever rock is between. Beside a break, a leap over and a leap back get past one standing gap without tipping anything, which is slower than running. A limit would mean narrower forks, and so different deserts for the same seeds.
-- **Should a step be limited between footprints?** A stride is the 1.1 m between two dominoes. The runner's feet can go nearly 5 m along the row to reach one that's falling, and 3.3 m across at a fork. A step onto a sunken domino can also end in quicksand, where the alternative is to wait at the edge and sink there.
-
 ## How to play
 
 | Key | What it does |
@@ -27,7 +19,22 @@ The spec leaves these open.
 
 The pads on the screen do the same for a finger or a mouse.
 
-There are six crossings, from dawn to night, and a wild desert for each seed from 1 to 999999, which has an address such as `/?seed=4021`. A crossing has three stars: for arriving, for collecting all the water, and for making par. Water can be reached only while its domino is nearly upright, so you have to be at the crest. Your best time, water and count are kept in the browser, and needn't come from one run.
+There are six crossings, from dawn to night, and a wild desert for each seed from 1 to 999999, which has an address such as `/?seed=4021`. A crossing has four stars: for arriving, for collecting all the water, for making par, and for sparing every camp. Water can be reached only while its domino is nearly upright, so you have to be at the crest. A dust devil keeps to the track that's marked on the sand.
+
+Your best time, water, count and camps spared are kept in the browser when you arrive, and needn't come from one run. A single run that wins all four stars is **Flawless**, and the desert's record says so from then on. Stars gathered over several runs don't earn that. A record from before there were camps keeps its figures and stars, with no camps spared.
+
+### Camps
+
+- **Every fork has one camp,** in the path of the second domino of one branch. That domino is purple, and flies a banner. In the six crossings, and in wild deserts with an odd seed, the first fork's camp is on the branch without water. With an even seed it's on the branch with water. From there the forks alternate. Camps change nothing else about a desert, or about how it falls.
+- **A camp is flattened when its domino starts to fall,** whether it's pushed or tipped, and wherever the runner is. Standing on it without tipping it does no harm, and flattening a camp never ends a run. Tents that go down after the ending don't count, in the figures or on the map.
+- **The fork's hint says which way to steer.** If that takes you away from the water, leap across past the camp, and start a new wave. The ring is purple while it's on a standing camp's domino.
+- **The hint to leap for the water** comes when no other applies, and the fork's other branch has uncollected water on a standing domino that's ahead of the runner's feet.
+
+### Leaps and strides
+
+- **A dawdler may find no leap.** A runner who topples both branches and dawdles on the broken one can find that the other has sunk. The hint says so, and the run is lost.
+- **A leap has no limit across the row.** Only its length along the row is limited, so it crosses up to 15 m, whatever rock is between. Beside a break, a leap over and a leap back get past one standing gap without tipping anything, which is slower than running.
+- **A stride is measured between dominoes,** and is 1.1 m. The runner's feet can go nearly 5 m along the row to reach one that's falling, and 3.3 m across at a fork. A step onto a sunken domino can end in quicksand.
 
 ## The rules it keeps
 
