@@ -48,6 +48,9 @@ pub fn Level.recipe(self) -> Recipe {
     result.seed == seed and result.forks == 3 and result.widest_spacing == 62 and result.has_devils
   }
 
+  // Only a wild desert with an even seed begins with a camp on the branch that has the water.
+  claim result.has_first_camp_by_water == (self is :wild(seed) and seed % 2 == 0)
+
   match self {
     :crossing(crossing) => Recipe {
       seed: crossing.seed,
@@ -55,7 +58,13 @@ pub fn Level.recipe(self) -> Recipe {
       widest_spacing: crossing.spacing,
       has_devils: Int(crossing) >= Int(Crossing.devils_noon),
     }
-    :wild(seed) => Recipe { seed: u32(seed), forks: 3, widest_spacing: 62, has_devils: true }
+    :wild(seed) => Recipe {
+      seed: u32(seed),
+      forks: 3,
+      widest_spacing: 62,
+      has_devils: true,
+      has_first_camp_by_water: seed % 2 == 0,
+    }
   }
 }
 

@@ -1,7 +1,7 @@
 import codec
 import sha256 { sha256 }
 import ./rules/desert { Desert }
-import ./rules/domino { Domino }
+import ./rules/domino { Domino, Lane }
 import ./rules/guide
 import ./rules/run { Run }
 import ./rules/runner { Controls, wobble_limit }
@@ -47,12 +47,41 @@ test "the crossings bring in one trouble at a time" {
 expect Level.crossing(:first_light).next() == Level.crossing(:broken_road)
 expect Level.crossing(:moon_run).next() is none and Level.wild(5).next() is none
 
-// Everything that a seed decides about some deserts, boiled down to a few digits.
+// Each camp's branch, and whether that has the fork's water.
+fn camps_of(level: Level) -> List<(Lane, Bool)> {
+  dominoes = copy Desert(level.recipe()).course.dominoes
+  var camps = List<(Lane, Bool)>()
+  for index, domino in dominoes {
+    if domino.has_camp {
+      camps.push(
+        (domino.lane, dominoes[index..].first_where(it => it.has_water)?.lane == domino.lane)
+      )
+    }
+  }
+
+  camps
+}
+
+test camps_of {
+  :crossing(:first_light) => [(:near, false)]
+  :crossing(:broken_road) => [(:far, false), (:near, true)]
+  :wild(1)                => [(:far, false), (:far, true), (:near, false)]
+  :wild(2)                => [(:near, true), (:far, false), (:far, true)]
+}
+
+test "camps alternate, and begin by the water only for an even wild seed" (level: Level) {
+  turns = [false, true, false, true, false, true]
+  first = if level is :wild(seed) and seed % 2 == 0 { 1 } else { 0 }
+  expect camps_of(level).map(camp => camp.1) == turns[first..first + level.recipe().forks]
+}
+
+// Everything that a seed decides about some deserts, but for the camps, boiled down to a few
+// digits.
 fn fingerprint(levels: [Level]) -> Text {
   var text = ""
   for level in levels {
     Desert { course, rocks, rubble, devils } = Desert(level.recipe())
-    for Domino { x, y, height, width, lane, behind, has_water } in course.dominoes {
+    for Domino { x, y, height, width, lane, behind, has_water, .. } in course.dominoes {
       text.add("{x} {y} {height} {width} {lane.name} {has_water} ")
       for before in behind { text.add("{before} ") }
     }

@@ -13,6 +13,7 @@ pub data Slab {
   width: Width = 3400,
   lane: Lane = :trunk,
   has_water: Bool = false,
+  has_camp: Bool = false,
 }
 
 // What's on the other branch. Rubble leaves a hole in it, and `nothing` ends it.
@@ -122,7 +123,7 @@ fn are_unmissable(fork: Domino, one: Domino, other: Domino) -> Bool {
 }
 
 fn Slab.placed(self, x: Int, y: Offset, take behind: List<Int>) -> Domino {
-  Domino { x, y, height: @height, width: @width, lane: @lane, behind, has_water: @has_water }
+  Domino { x, y, height: @height, width: @width, lane: @lane, behind, has_water: @has_water, has_camp: @has_camp }
 }
 
 // The index of the domino that falls into the oasis.

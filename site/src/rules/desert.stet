@@ -12,6 +12,8 @@ pub data Recipe {
   forks: ForkCount,
   widest_spacing: Spacing = 60,
   has_devils: Bool = false,
+  // Whether the first fork's camp is on the branch with water. From there the forks alternate.
+  has_first_camp_by_water: Bool = false,
 }
 
 // A round thing on the sand.
@@ -28,14 +30,17 @@ const fork_width = 5000
 const branch_offset = 3300
 const branch_bulge = 4200
 
+// A camp is at the second domino of its branch, which is before any water or break.
+const camp_step = 1
+
 // A domino that was much shorter than the one before would be passed over and not pushed.
 const height_step = 450
 
 pub fn Desert.new(recipe: Recipe) -> Desert {
   var plan = Plan { rng: random.new(recipe.seed), widest_spacing: recipe.widest_spacing }
-  for _ in 0..recipe.forks {
+  for fork in 0..recipe.forks {
     plan.add_trunk()
-    plan.add_fork()
+    plan.add_fork(recipe.has_first_camp_by_water == (fork % 2 == 0))
   }
 
   plan.add_trunk()
@@ -82,14 +87,14 @@ fn Plan.add_trunk(edit self) {
   }
 }
 
-fn Plan.add_fork(edit self) {
+fn Plan.add_fork(edit self, is_camp_by_water: Bool) {
   @add(Slab { height: @next_height(), width: fork_width, lane: :fork }, :nothing)
-  @add_branches()
+  @add_branches(is_camp_by_water)
   @add(Slab { height: @next_height(), width: fork_width }, :nothing)
 }
 
 // The side branch is often broken. It has the water either way, so that it's worth the risk.
-fn Plan.add_branches(edit self) {
+fn Plan.add_branches(edit self, is_camp_by_water: Bool) {
   length = @rng.between(10, 13)
   (main_lane, side_lane) = if @rng.chance(0.5) {
     (Lane.far, Lane.near)
@@ -109,10 +114,17 @@ fn Plan.add_branches(edit self) {
     beside = if break_at is some(at) and at <= step <= at + 1 {
       Beside.rubble(-y)
     } else {
-      Beside.slab(Slab { y: -y, height: side_height, lane: side_lane, has_water: step == water_at })
+      Beside.slab(Slab {
+        y: -y,
+        height: side_height,
+        lane: side_lane,
+        has_water: step == water_at,
+        has_camp: step == camp_step and is_camp_by_water,
+      })
     }
 
-    @add(Slab { y, height, lane: main_lane }, beside)
+    has_camp = step == camp_step and not is_camp_by_water
+    @add(Slab { y, height, lane: main_lane, has_camp }, beside)
   }
 }
 

@@ -30,6 +30,19 @@ test "every fork has two branches, which pass a rock and meet again" (recipe: Re
   expect forks == recipe.forks
 }
 
+test "every fork has one camp, at the second domino of a branch, and there are no others" (
+  recipe: Recipe,
+) {
+  course = Desert(recipe).course
+  for index, fork in course.dominoes {
+    if fork.lane != :fork { continue }
+    seconds = course.ahead_of(index).map(first => course.ahead_of(first)[0])
+    expect seconds.count(second => course.dominoes[second].has_camp) == 1
+  }
+
+  expect course.dominoes.count(domino => domino.has_camp) == recipe.forks
+}
+
 fn end_of_branch(course: Course, start: Int) -> Int {
   var index = start
   while course.dominoes[index].lane != :trunk { index = course.ahead_of(index)[0] }

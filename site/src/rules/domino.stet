@@ -33,6 +33,8 @@ pub data Domino {
   // These are the indexes of the neighbors that fall toward it. Where branches meet there are two.
   behind: List<Int> = [],
   has_water: Bool = false,
+  // A camp is pitched in its path, and is flattened if it falls.
+  has_camp: Bool = false,
 }
 
 // The open space between two standing dominoes.
