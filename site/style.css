@@ -147,11 +147,19 @@ dl.shortcuts dt { color: var(--faint-ink) }
 .wild label { color: var(--faint-ink); font-weight: 400 }
 .wild input { width: 100%; border-color: var(--edge); color: var(--ink); background: rgb(0 0 0 / 25%) }
 
+/* On a narrow screen, the figures close up to leave room for the map. */
+@media (max-width: 900px) {
+  .hud { column-gap: 12px }
+  .hud h1 { font-size: 1rem }
+  .hud dl { gap: 10px }
+  .hud dd { min-width: 2.7em; font-size: clamp(0.85rem, 4.2vw, 1rem) }
+}
+
 /* An upright phone has the map on a row of its own, and the pads under the thumbs. */
 @media (max-width: 640px) and (orientation: portrait) {
   .hud { inset: 8px 8px auto; flex-wrap: wrap; gap: 0 8px; padding: 8px 8px 4px 14px }
   .hud h1 { position: absolute; opacity: 0; pointer-events: none }
-  .hud dl { gap: 10px; margin: 0 auto 0 0 }
+  .hud dl { flex: 1; justify-content: space-between; gap: 4px; margin: 0 }
   .chart { order: 1; flex-basis: 100%; height: 34px }
   .hints { top: max(17%, 108px) }
   .hints p { font-size: 1rem }

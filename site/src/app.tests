@@ -1,5 +1,5 @@
 import test_tabs { css, role, wait }
-import ./helpers { figures, hold, run_with_rests, start_crossing }
+import ./helpers { camps, figures, hold, run_with_rests, start_crossing }
 
 with test_tabs
 
@@ -96,4 +96,21 @@ test "holding ↑ sends the wave down the far branch alone, where the last drop 
   // The near branch has 13 dominoes, and they're left standing.
   expect tab.texts(css("#tally")) == ["30 of 43 dominoes toppled"]
   expect figures(tab)[1] == "3 of 3" and tab.count(role(:img, "Won")) == 3
+}
+
+test "the count of camps drops as the camp's domino starts to fall" {
+  set_time_limit(120s)
+  tab = start_crossing()
+  tab.key_down("down")
+
+  // Steered near, the wave has a single front, and the camp's domino falls after the trunk's
+  // eight, the fork and the first of the branch.
+  for tenth in 0..100 {
+    if tenth % 17 == 0 { tab.key_down("right") } else if tenth % 17 == 15 { tab.key_up("right") }
+    wait(100ms)
+    toppled = figures(tab)[0].to_int() else panic("the count isn't a number")
+    expect camps(tab) == if toppled < 11 { "Camps 1 of 1" } else { "Camps 0 of 1" }
+  }
+
+  expect camps(tab) == "Camps 0 of 1"
 }

@@ -22,7 +22,10 @@ pub fn hold(tab: BrowserTab, key: Str, time: Duration) {
 }
 
 // The dominoes toppled, the water and the time.
-pub fn figures(tab: BrowserTab) -> List<Text> { tab.texts(css(".hud dd")) }
+pub fn figures(tab: BrowserTab) -> List<Text> { tab.texts(css(".hud dl > :not(#camps) dd")) }
+
+// The label and the figure, as in "Camps 2 of 3".
+pub fn camps(tab: BrowserTab) -> Text { tab.texts(css("#camps > *")).join(" ") }
 
 // Runs, with a short rest now and then, until the result comes up.
 pub fn run_with_rests(tab: BrowserTab) {

@@ -12,6 +12,7 @@ pub fn seconds_text(count: Int) -> Text { "{count / 10}.{count % 10} s" }
 pub view Hud() {
   live time = seconds_text(tenths(game.run.race_ticks))
   live water = game.run.water.size
+  live camps = game.run.camps_spared()
   live toppled = game.run.toppled()
   live advice = hint_for(game.run)
 
@@ -21,6 +22,7 @@ pub view Hud() {
     <dl>
       <div><dt>"Toppled"</dt><dd>"{@toppled}"</dd></div>
       <div><dt>"Water"</dt><dd>"{@water} of {game.goals.water}"</dd></div>
+      <div id="camps"><dt>"Camps"</dt><dd>"{@camps} of {game.goals.camps}"</dd></div>
       <div><dt>"Par {game.goals.par_seconds} s"</dt><dd>{@time}</dd></div>
     </dl>
     <div class="hud-buttons">

@@ -145,6 +145,18 @@ pub fn Course.ahead_of(self, index: Int) -> List<Int> {
   found
 }
 
+// The dominoes that have camps, in order along the course.
+pub fn Course.camps(self) -> List<Int> {
+  claim result == range_list(0, @dominoes.size).filter(index => @dominoes[index].has_camp)
+
+  var found = List<Int>()
+  for index, domino in @dominoes {
+    if domino.has_camp { found.push(index) }
+  }
+
+  found
+}
+
 // Whether two dominoes on branches have none of the trunk between them.
 pub fn Course.share_a_fork(self, one: Int, other: Int) -> Bool {
   @dominoes[min(one, other)..max(one, other)].all(domino => domino.lane.opposite() is not none)

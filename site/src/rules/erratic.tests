@@ -40,6 +40,12 @@ fn play_erratically(seed: u32) -> Int {
       if pieces[to].pose.sunk > 0 { sinking_steps += 1 }
     }
 
+    standing = List.filled_by(
+      pieces.size,
+      index => course.dominoes[index].has_camp and not run.wave.toppled.has(index),
+    )
+    expect run.camps_spared() == standing.count(is_standing => is_standing)
+
     for position in count..run.toppled() {
       expect run.has_cause_to_fall(run.wave.toppled.key_at(position))
     }

@@ -30,11 +30,17 @@ pub type Run {
   pub readonly race_ticks: Int = 0,
   // These are the dominoes whose water has been collected.
   pub readonly water: Set<Int> = Set(),
+  // These are the dominoes whose camps count as flattened. It's a set, so none can count twice.
+  pub readonly flattened: Set<Int> = Set(),
   pub readonly ending: Ending? = none,
 }
   claim @race_ticks >= 0
   claim every index in @water {
     0 <= index < @wave.pieces.size and @wave.course.dominoes[index].has_water
+  }
+  // No camp is held against the player while its domino stands.
+  claim every index in @flattened {
+    @wave.toppled.has(index) and @wave.course.dominoes[index].has_camp
   }
   claim if @ending is some(ending) { 0 <= ending.toppled <= @wave.toppled.size }
   claim @ending is not none or will_land_clear(@wave, @runner)
@@ -56,7 +62,7 @@ spec fn will_land_clear(wave: Wave, runner: Runner) -> Bool {
 
 pub fn Run.new(desert: Desert) -> Run {
   claim result.toppled() == 0 and result.water.size == 0 and result.race_ticks == 0
-  claim result.ending is none
+  claim result.ending is none and result.flattened.size == 0
 
   Run { wave: Wave(desert.course), devils: desert.devils }
 }
@@ -139,12 +145,23 @@ pub fn Run.advance(edit self, controls: Controls) {
     }
   }
 
+  // A camp is flattened just when its domino has started to fall, up to and including the tick of
+  // the ending.
+  claim if old @ending is none {
+    every index, domino in @wave.course.dominoes {
+      @flattened.has(index) == (domino.has_camp and @wave.toppled.has(index))
+    }
+  }
+
   // The clock counts every tick from the first fall.
   claim if old @ending is none { @race_ticks == old @race_ticks + min(@wave.toppled.size, 1) }
 
   // Once a run has ended, its result never changes.
   claim if old @ending is not none {
-    @ending == old @ending and @race_ticks == old @race_ticks and identical(@water, old @water)
+    @ending == old @ending
+      and @race_ticks == old @race_ticks
+      and identical(@water, old @water)
+      and identical(@flattened, old @flattened)
   }
 
   @tick += 1
@@ -164,9 +181,14 @@ pub fn Run.advance(edit self, controls: Controls) {
   @wave.advance(@runner.load())
   if @has_begun() { @race_ticks += 1 }
   if @is_at_water() { @water.add(@runner.index) }
+  @flattened = fallen_camps(@wave)
   if @fate() is some(fate) {
     @ending = Ending { fate, tick: @tick, place: @feet(), toppled: @wave.toppled.size }
   }
+}
+
+fn fallen_camps(wave: Wave) -> Set<Int> {
+  Set.of(wave.toppled.keys().filter(index => wave.course.dominoes[index].has_camp))
 }
 
 fn Run.is_at_water(self) -> Bool {
@@ -199,4 +221,14 @@ pub fn Run.toppled(self) -> Int {
   }
 
   @ending?.toppled else @wave.toppled.size
+}
+
+// This is the number of camps that's shown and saved.
+pub fn Run.camps_spared(self) -> Int {
+  claim 0 <= result <= @wave.course.camps().size
+
+  // All are spared only if none has been flattened.
+  claim (result == @wave.course.camps().size) == (@flattened.size == 0)
+
+  @wave.course.camps().count(index => not @flattened.has(index))
 }

@@ -109,3 +109,48 @@ test "a leap to a dead end that lies flat is refused before the sand could take 
 
   expect deepest > 500
 }
+
+// A straight row with camps at dominoes 1 and 12.
+fn row_with_camps() -> Run {
+  ranks = List.filled_by(13, index => Rank { main: Slab { has_camp: index is 0 | 11 } })
+  Run(Desert { course: Course(ranks) })
+}
+
+test "a camp is flattened on the tick that a neighbor pushes its domino, and the run goes on" {
+  var run = row_with_camps()
+  run.advance(forward)
+  while not run.wave.toppled.has(1) {
+    expect run.camps_spared() == 2
+    run.advance(Controls {})
+  }
+
+  expect run.camps_spared() == 1 and run.runner.index == 0
+  run.hold(forward, 15)
+  expect run.ending?.fate == :arrived and run.camps_spared() == 0
+}
+
+test "a camp that the wave reaches after the ending still counts as spared" {
+  var run = row_with_camps()
+  run.advance(forward)
+  run.hold(Controls {}, 30)
+  expect run.ending?.fate == :swallowed and run.wave.toppled.has(12)
+  expect run.flattened.keys() == [1] and run.camps_spared() == 1
+}
+
+test "a camp that starts to fall on the very tick of the ending is flattened" {
+  var calm = row_with_camps()
+  while not calm.wave.toppled.has(1) { calm.advance(forward) }
+
+  // This devil's path is so far off that it reaches the runner only at the top of its sweep.
+  feet = calm.feet()
+  for head_start in 0..720 {
+    devil = Devil { x: feet.x, y: -12_000, head_start }
+    if not devil.catches(feet, calm.tick) or devil.catches(feet, calm.tick - 1) { continue }
+    var run = Run(Desert { course: calm.wave.course, devils: [devil] })
+    run.hold(forward, 5)
+    expect run.ending?.tick == calm.tick and run.camps_spared() == 1
+    return
+  }
+
+  panic("no devil arrives on that tick")
+}

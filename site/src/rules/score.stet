@@ -40,12 +40,13 @@ pub fn Score.best_with(self, other: Score) -> Score {
   }
 }
 
-pub data Goals { par_seconds: Int, water: Int }
+pub data Goals { par_seconds: Int, water: Int, camps: Int }
 
 pub fn Goals.new(course: Course) -> Goals {
   Goals {
     par_seconds: course.length().ceil_div(par_speed),
     water: course.dominoes.count(domino => domino.has_water),
+    camps: course.camps().size,
   }
 }
 

@@ -1,15 +1,15 @@
 import ./course { Rank, Slab }
 
 test "a star is won on the mark, and lost just past it" {
-  goals = Goals { par_seconds: 30, water: 3 }
+  goals = Goals { par_seconds: 30, water: 3, camps: 2 }
   expect goals.stars(Score { tenths: 300, water: 3, toppled: 9 }) == 3
   expect goals.stars(Score { tenths: 301, water: 3, toppled: 9 }) == 2
   expect goals.stars(Score { tenths: 301, water: 2, toppled: 9 }) == 1
 }
 
 test "the goals come from the course" {
-  course = Course(List.filled_by(9, index => Rank { main: Slab { has_water: index < 2 } }))
-  expect Goals(course) == Goals { par_seconds: 7, water: 2 }
+  course = Course(List.filled_by(9, index => Rank { main: Slab { has_water: index < 2, has_camp: index > 5 } }))
+  expect Goals(course) == Goals { par_seconds: 7, water: 2, camps: 3 }
 }
 
 expect Score { tenths: 5, water: 1, toppled: 9 }.best_with(Score {
