@@ -123,7 +123,16 @@ fn are_unmissable(fork: Domino, one: Domino, other: Domino) -> Bool {
 }
 
 fn Slab.placed(self, x: Int, y: Offset, take behind: List<Int>) -> Domino {
-  Domino { x, y, height: @height, width: @width, lane: @lane, behind, has_water: @has_water, has_camp: @has_camp }
+  Domino {
+    x,
+    y,
+    height: @height,
+    width: @width,
+    lane: @lane,
+    behind,
+    has_water: @has_water,
+    has_camp: @has_camp,
+  }
 }
 
 // The index of the domino that falls into the oasis.

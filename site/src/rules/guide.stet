@@ -1,16 +1,21 @@
 // A runner who knows the way. It plays behind the menu, and shows in the tests that deserts can be
 // crossed. It has the same controls as a player.
-import ./outlook { is_dead_end, is_on_course_for, next_devil, next_fork, sure_lane }
+import ./outlook {
+  camp_lane, is_dead_end, is_on_course_for, next_devil, next_fork, sure_lane, water_across,
+}
 import ./run { Run }
 import ./runner { Controls, Pace, wobble_limit }
 import ./wave { Steer }
 
 // What to do at a fork. The side branch has the water, and may be broken.
-pub type Tactic = steer_to_sure_branch | steer_to_side_branch | topple_both
+pub type Tactic = steer_to_sure_branch | steer_to_side_branch | topple_both | spare_camps
 
 pub fn controls(run: Run, tactic: Tactic) -> Controls {
   is_stalling = run.runner.flight is none and is_dead_end(run.wave, run.runner.index)
-  Controls { pace: pace(run), steer: steer(run, tactic), leap: is_stalling }
+  is_level_with_water = tactic == :spare_camps
+    and water_across(run) is some(water)
+    and run.runner.leap_target(run.wave) == water
+  Controls { pace: pace(run), steer: steer(run, tactic), leap: is_stalling or is_level_with_water }
 }
 
 fn pace(run: Run) -> Pace {
@@ -29,6 +34,7 @@ fn steer(run: Run, tactic: Tactic) -> Steer {
     :steer_to_side_branch => -toward_sure
     // Leaning in the air chooses a branch without turning the fork.
     :topple_both => if run.runner.flight is none { 0 } else { -toward_sure }
+    :spare_camps => if camp_lane(run.wave, fork) == :far { -1 } else { 1 }
   }
 }
 

@@ -99,3 +99,28 @@ test "a runner who never hangs back is sometimes caught by a devil" {
 
   expect 3 <= caught <= 9
 }
+
+test "every camp can be spared by steering away, and leaping past it for the water" {
+  recipe = Recipe { seed: u32(each(0..10)), forks: 2, has_first_camp_by_water: each(true, false) }
+  run = played(recipe, :spare_camps)
+  expect run.ending?.fate == :arrived and run.camps_spared() == 2 and run.water.size == 5
+}
+
+test "a camp is flattened when the runner is on the other branch" {
+  run = played(Recipe { seed: 9, forks: 1 }, :topple_both)
+  expect run.ending?.fate == :arrived and run.water.size == 3 and run.camps_spared() == 0
+}
+
+test "a runner can land on a camp's domino and leave it standing, until they run" {
+  // This is Broken Road, whose second camp is at domino 47.
+  var run = Run(Desert(Recipe { seed: 6, forks: 2, widest_spacing: 56 }))
+  while run.runner.leap_target(run.wave) != 47 { run.advance(controls(run, :spare_camps)) }
+
+  run.advance(Controls { pace: :back, leap: true })
+  while run.runner.index != 47 { run.advance(Controls { pace: :back }) }
+  for _ in 0..2400 { run.advance(Controls { pace: :back }) }
+
+  expect run.runner.flight is none and run.ending is none and run.camps_spared() == 2
+  run.advance(Controls { pace: :forward })
+  expect run.ending is none and run.camps_spared() == 1
+}

@@ -37,6 +37,25 @@ pub fn sure_lane(wave: Wave, fork: Int) -> Lane {
   wave.course.dominoes[head].lane
 }
 
+// The branch of a fork that has its camp.
+pub fn camp_lane(wave: Wave, fork: Int) -> Lane? {
+  camp = try wave.course.dominoes[fork..].first_where(domino => domino.has_camp)
+  camp.lane
+}
+
+// A standing domino with water to collect, ahead of the runner on their fork's other branch.
+pub fn water_across(run: Run) -> Int? {
+  (wave, index) = (run.wave, run.runner.index)
+  lane = try wave.course.dominoes[index].lane.opposite()
+  for other, domino in wave.course.dominoes {
+    if not domino.has_water or domino.lane != lane or domino.x <= run.feet().x { continue }
+    if run.water.has(other) or wave.toppled.has(other) { continue }
+    if wave.course.share_a_fork(index, other) { return other }
+  }
+
+  none
+}
+
 // The devil whose path the runner has yet to enter, if that's within `distance`.
 pub fn next_devil(run: Run, distance: Int) -> Devil? {
   x = run.feet().x

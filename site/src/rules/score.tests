@@ -8,7 +8,10 @@ test "a star is won on the mark, and lost just past it" {
 }
 
 test "the goals come from the course" {
-  course = Course(List.filled_by(9, index => Rank { main: Slab { has_water: index < 2, has_camp: index > 5 } }))
+  course = Course(List.filled_by(9, index => Rank {
+    main: Slab { has_water: index < 2, has_camp: index > 5 },
+  }))
+
   expect Goals(course) == Goals { par_seconds: 7, water: 2, camps: 3 }
 }
 
