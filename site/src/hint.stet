@@ -1,19 +1,23 @@
 // The line of advice that's shown during a run.
-import ./rules/outlook { is_dead_end, next_dead_end, next_devil, next_fork }
+import ./rules/outlook {
+  camp_lane, is_dead_end, is_water_across, next_dead_end, next_devil, next_fork, water_across,
+}
 import ./rules/run { Run }
 import ./rules/runner { leap_memory, wobble_limit }
 import ./rules/wave { last_steering_tilt }
 
-pub table Hint | words: Str                                  | is_urgent: Bool {
+pub table Hint | words: Str                                        | is_urgent: Bool {
   begin        | "Hold → to tip the first domino, and run with the wave." | false
-  revive       | "Hold → to start a new wave from here."     | false
-  fork         | "Hold ↑ or ↓ to steer the teal domino, or neither to topple both ways." | false
+  revive       | "Hold → to start a new wave from here."           | false
+  far_camp     | "Camp on the far branch! Hold ↓ to steer clear."  | false
+  near_camp    | "Camp on the near branch! Hold ↑ to steer clear." | false
+  water        | "Leap for the water when the ring reaches it."    | false
   break_ahead  | "The wave stops at the red domino. Get ready to leap." | false
   devil        | "Dust devil! Hurry past, or hold ← to stall until it crosses." | false
   stranded     | "The wave stops here, and the other branch is out of reach." | false
-  leap         | "Leap! Press Space."                        | true
-  ease_off     | "Let go of → to get your balance!"          | true
-  climb        | "You’re sinking! Hold → to climb the wave." | true
+  leap         | "Leap! Press Space."                              | true
+  ease_off     | "Let go of → to get your balance!"                | true
+  climb        | "You’re sinking! Hold → to climb the wave."       | true
 }
 
 // The most pressing comes first.
@@ -31,6 +35,11 @@ pub fn hint_for(run: Run) -> Hint? {
   claim if is_at_dead_end and has_ring and run.runner.flight?.jump != :leap { result == :leap }
   claim if is_at_dead_end { result != :climb }
 
+  // Nobody is sent after water that isn't there, and it's only left unsaid for another hint.
+  spec has_water_across = any other in 0..run.wave.pieces.size { is_water_across(run, other) }
+  claim if result == :water { has_water_across }
+  claim if run.ending is none and has_water_across { result is not none }
+
   if run.ending is not none { return none }
   index = run.runner.index
   dead_end = next_dead_end(run)
@@ -45,10 +54,11 @@ pub fn hint_for(run: Run) -> Hint? {
   if dead_end is not none { return :break_ahead }
   if next_devil(run, 24_000) is not none { return :devil }
   if next_fork(run) is some(fork) and run.wave.pieces[fork].pose.tilt < last_steering_tilt {
-    return :fork
+    return if camp_lane(run.wave, fork) == :far { :far_camp } else { :near_camp }
   }
 
   if is_becalmed(run) { return :revive }
+  if water_across(run) is not none { return :water }
   none
 }
 

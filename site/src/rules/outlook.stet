@@ -38,13 +38,30 @@ pub fn sure_lane(wave: Wave, fork: Int) -> Lane {
 }
 
 // The branch of a fork that has its camp.
-pub fn camp_lane(wave: Wave, fork: Int) -> Lane? {
-  camp = try wave.course.dominoes[fork..].first_where(domino => domino.has_camp)
+pub fn camp_lane(wave: Wave, fork: Int) -> Lane {
+  camp = wave.course.dominoes[fork..].first_where(domino => domino.has_camp) else panic("a fork has no camp")
   camp.lane
 }
 
-// A standing domino with water to collect, ahead of the runner on their fork's other branch.
+// Whether a domino is standing, with water to collect, ahead of the runner on their fork's other
+// branch.
+pub spec fn is_water_across(run: Run, other: Int) -> Bool {
+  (dominoes, index) = (run.wave.course.dominoes, run.runner.index)
+  ((dominoes[index].lane, dominoes[other].lane) is (:far, :near) | (:near, :far))
+    and (every between in min(index, other)..max(index, other) { dominoes[between].lane is :far | :near })
+    and dominoes[other].has_water
+    and not run.water.has(other)
+    and not run.wave.toppled.has(other)
+    and dominoes[other].x > run.feet().x
+}
+
 pub fn water_across(run: Run) -> Int? {
+  claim if result is some(found) {
+    0 <= found < run.wave.pieces.size and is_water_across(run, found)
+  } else {
+    every other in 0..run.wave.pieces.size { not is_water_across(run, other) }
+  }
+
   (wave, index) = (run.wave, run.runner.index)
   lane = try wave.course.dominoes[index].lane.opposite()
   for other, domino in wave.course.dominoes {
