@@ -21,6 +21,7 @@ canvas { display: block; width: 100%; height: 100% }
 .star { display: inline-flex; color: rgb(255 246 232 / 40%) }
 .star.won { color: var(--gold) }
 .star.won svg { fill: currentColor }
+.flawless { color: var(--gold); font-family: var(--font-heading); font-style: italic; font-weight: 700 }
 
 button:not(.primary) { color: var(--ink); background: rgb(255 246 232 / 8%); border: 1px solid var(--edge) }
 button:not(.primary):hover { background: rgb(255 246 232 / 18%) }
@@ -74,7 +75,7 @@ button.primary { color: #2a1b3d; background: var(--gold); font-weight: 700 }
 dialog { width: min(27rem, 100vw - 24px); padding: 24px; border: 1px solid var(--edge); color: var(--ink); background: var(--panel); text-align: center }
 dialog::backdrop { background: rgb(26 14 40 / 10%); backdrop-filter: none }
 dialog h2 { margin-top: 4px; font: 700 1.9rem/1.1 var(--font-heading) }
-dialog p:not(.eyebrow) { color: var(--ink) }
+dialog p:not(.eyebrow, .flawless) { color: var(--ink) }
 dialog p.muted { color: var(--faint-ink) }
 dialog .muted + .muted { margin-top: -12px }
 dialog footer { display: flex; flex-wrap: wrap; justify-content: center; gap: 8px }
@@ -91,8 +92,9 @@ dl.shortcuts { text-align: left }
 dl.shortcuts > div { padding-block: 4px; border: 0 }
 dl.shortcuts dt { color: var(--faint-ink) }
 
-.goals { display: grid; grid-template-columns: repeat(3, 1fr); padding: 0; list-style: none }
+.goals { display: grid; grid-template-columns: repeat(4, 1fr); align-items: start; gap: 4px; padding: 0; list-style: none }
 .goals li { display: grid; justify-items: center; gap: 6px; margin: 0; font-size: 0.9rem }
+dialog .flawless { margin-block: -4px 8px; font-size: 1.5rem; line-height: 1.1 }
 .goals svg { width: 46px; height: 46px; stroke-width: 1.4 }
 
 /* The menu. */
@@ -122,7 +124,7 @@ dl.shortcuts dt { color: var(--faint-ink) }
   justify-items: start;
   gap: 2px 4px;
   width: 100%;
-  height: auto;
+  height: 100%;
   padding: 10px 12px 13px;
   overflow: hidden;
   background-image: linear-gradient(90deg, var(--zenith), var(--haze));
@@ -134,6 +136,7 @@ dl.shortcuts dt { color: var(--faint-ink) }
 .crossing small { color: var(--faint-ink) }
 .crossing:focus { outline: 2px solid var(--gold); outline-offset: 0 }
 .crossing svg { width: 14px; height: 14px }
+.crossing .flawless { grid-column: 1 / -1; font-size: 0.9rem; line-height: 1 }
 .stars { display: flex }
 .hour-dawn { --zenith: #7c8fd6; --haze: #ffd3a8 }
 .hour-morning { --zenith: #3f93d2; --haze: #fbe9c8 }

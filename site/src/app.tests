@@ -1,5 +1,5 @@
 import test_tabs { css, role, wait }
-import ./helpers { camps, figures, hold, run_with_rests, start_crossing }
+import ./helpers { camps, card, figures, hold, run_with_rests, start_crossing }
 
 with test_tabs
 
@@ -22,6 +22,7 @@ test "a runner who never eases off falls, and can run again from the start" {
 }
 
 test "a runner who stands still is swallowed" {
+  set_time_limit(120s)
   tab = start_crossing()
   hold(tab, "right", 200ms)
   wait(8s)
@@ -32,6 +33,11 @@ test "a runner who stands still is swallowed" {
   wait(3s)
   expect figures(tab)[0] == count
   expect tab.texts(css("#tally")) == ["{count} of 43 dominoes toppled"]
+
+  // Nor is the camp lost, though the wave has long passed it.
+  wait(12s)
+  expect tab.is_visible("1 of 1 camps spared") and camps(tab) == "Camps 1 of 1"
+  expect tab.stored(:local, "records") is none
 }
 
 test "reaching the oasis shows the stars that were won, and leads to the next crossing" {
@@ -39,9 +45,12 @@ test "reaching the oasis shows the stars that were won, and leads to the next cr
   tab = start_crossing()
   run_with_rests(tab)
   expect tab.is_visible("You reached the oasis")
-  expect tab.texts(css(".goals li")) == ["Arrived", "2 of 3 water", "{figures(tab)[2]}, par 21"]
+  expect tab.texts(css(".goals li"))
+    == ["Arrived", "2 of 3 water", "{figures(tab)[2]}, par 21", "0 of 1 camps spared"]
   expect tab.texts(css("#tally")) == ["43 of 43 dominoes toppled"]
-  expect tab.count(role(:img, "Won")) == 2 and tab.count(role(:img, "Missed")) == 1
+  expect tab.count(role(:img, "Won")) == 2
+    and tab.count(role(:img, "Missed")) == 2
+    and tab.count(css(".flawless")) == 0
   tab.click("Next crossing")
   expect tab.texts(css("h1")) == ["Broken Road"] and figures(tab) == ["0", "0 of 5", "0.0 s"]
 }
@@ -83,7 +92,8 @@ test "someone who does what the hints say gets across a desert with broken branc
   // What's saved is what's shown, under this crossing's name.
   [toppled, water, time] = figures(tab) else panic("there should be three figures")
   (tenths, drops) = (time.replace(".", "").replace(" s", ""), water.cut(' ').0)
-  score = "\"tenths\":{tenths},\"water\":{drops},\"toppled\":{toppled}"
+  score =
+    "\"tenths\":{tenths},\"water\":{drops},\"toppled\":{toppled},\"camps\":0,\"is_flawless\":false"
   expect tab.stored(:local, "records") == `{"best":{"broken_road":{` + score + `}}}`
 }
 
@@ -95,7 +105,11 @@ test "holding ↑ sends the wave down the far branch alone, where the last drop 
 
   // The near branch has 13 dominoes, and they're left standing.
   expect tab.texts(css("#tally")) == ["30 of 43 dominoes toppled"]
-  expect figures(tab)[1] == "3 of 3" and tab.count(role(:img, "Won")) == 3
+  expect figures(tab)[1] == "3 of 3" and tab.count(role(:img, "Won")) == 4
+  expect tab.is_visible("1 of 1 camps spared") and tab.texts(css(".flawless")) == ["Flawless"]
+  expect tab.texts(css("#best")) == ["Your best: {figures(tab)[2]}, 30 toppled, Flawless"]
+  tab.reload()
+  expect card(tab, "First Light") == "4 of 4 stars, Flawless"
 }
 
 test "the count of camps drops as the camp's domino starts to fall" {

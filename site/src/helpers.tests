@@ -27,6 +27,13 @@ pub fn figures(tab: BrowserTab) -> List<Text> { tab.texts(css(".hud dl > :not(#c
 // The label and the figure, as in "Camps 2 of 3".
 pub fn camps(tab: BrowserTab) -> Text { tab.texts(css("#camps > *")).join(" ") }
 
+// The stars on a crossing's card in the menu, and whether it's flawless.
+pub fn card(tab: BrowserTab, title: Str) -> Text {
+  button = `.crossing[aria-label="` + title + `"]`
+  stars = tab.attribute(css("{button} .stars"), "aria-label") else ""
+  ([stars] + tab.texts(css("{button} .flawless"))).join(", ")
+}
+
 // Runs, with a short rest now and then, until the result comes up.
 pub fn run_with_rests(tab: BrowserTab) {
   for _ in 0..40 {

@@ -26,9 +26,18 @@ fn play_slowly(level: Level, tactic: Tactic = :steer_to_side_branch) -> Run {
 }
 
 test "every star of every crossing can be won in one run, at a person's speed" {
-  run = play_slowly(:crossing(each(Crossing.all)))
+  run = play_slowly(:crossing(each(Crossing.all)), tactic: :spare_camps)
   score = Score.of(run) else panic("the run didn't reach the oasis")
-  expect Goals(run.wave.course).stars(score) == 3
+  expect Goals(run.wave.course).stars(score) == 4 and score.is_flawless
+}
+
+test "steering to the water at every fork wins the other three stars, and flattens every other camp" {
+  crossing = each(Crossing.all)
+  run = play_slowly(:crossing(crossing))
+  score = Score.of(run) else panic("the run didn't reach the oasis")
+  goals = Goals(run.wave.course)
+  expect goals.has_all_water(score) and goals.is_within_par(score)
+  expect score.camps == (crossing.forks + 1) / 2 and score.is_flawless == (crossing.forks == 1)
 }
 
 test "wild deserts can be crossed at a person's speed" {

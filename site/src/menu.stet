@@ -5,7 +5,7 @@ import ./hud { seconds_text }
 import ./level { Crossing, Level, Seed }
 import ./records
 import ./rules/desert { Desert }
-import ./rules/score { Goals }
+import ./rules/score { Goals, most_stars }
 
 pub view Menu() {
   live suggested = Crossing.all.first_where(crossing => records.best(:crossing(crossing)) is none)
@@ -47,11 +47,12 @@ view CrossingButton(crossing: Crossing, is_suggested: Bool) {
         {Int(crossing.forks).with_noun("fork", "forks")}
       }
     </small>
-    <span class="stars" role="img" aria-label="{@stars} of 3 stars">
-      for star in 1..=3 {
+    <span class="stars" role="img" aria-label="{@stars} of {most_stars} stars">
+      for star in 1..=most_stars {
         <span class="star" class.won={star <= @stars}><Icon name={icons.star}/></span>
       }
     </span>
+    if @best?.is_flawless == true { <em class="flawless">"Flawless"</em> }
   </button>
 }
 

@@ -1,5 +1,5 @@
 import test_tabs { css, role, wait }
-import ./helpers { figures, hold, open_game, run_with_rests, start_crossing }
+import ./helpers { card, figures, hold, open_game, run_with_rests, start_crossing }
 
 with test_tabs
 
@@ -17,7 +17,7 @@ test "the guide's crossing isn't saved as the player's" {
   set_time_limit(120s)
   tab = open_game()
   wait(45s)
-  expect tab.count(role(:img, "0 of 3 stars")) == 6 and tab.stored(:local, "records") is none
+  expect tab.count(role(:img, "0 of 4 stars")) == 6 and tab.stored(:local, "records") is none
 }
 
 test "an arrival is remembered after a reload, and a failure changes nothing" {
@@ -32,7 +32,7 @@ test "an arrival is remembered after a reload, and a failure changes nothing" {
   expect tab.texts(css("#best")) == ["Your best: {time}, 43 toppled"]
   tab.reload()
   expect tab.texts(css(".crossing small"))[..3] == ["Best {time}", "Start here", "3 forks"]
-  expect tab.count(role(:img, "2 of 3 stars")) == 1 and tab.is_focused("Broken Road")
+  expect tab.count(role(:img, "2 of 4 stars")) == 1 and tab.is_focused("Broken Road")
   expect tab.count(css(".star.won")) == 2
 }
 
@@ -44,7 +44,28 @@ test "a slower run keeps the best time and water, and adds what it did better" {
   run_with_rests(tab)
   expect tab.texts(css("#best")) == ["Your best: 15.0 s, 43 toppled"]
   tab.click("Menu")
-  expect tab.count(role(:img, "3 of 3 stars")) == 1
+  expect tab.count(role(:img, "3 of 4 stars")) == 1
+}
+
+test "a record from before there were camps keeps its figures and stars, and isn't flawless" {
+  tab = open_game()
+  tab.store(:local, "records", `{"best":{"first_light":{"tenths":189,"water":3,"toppled":43}}}`)
+  tab.reload()
+  expect tab.is_visible("Best 18.9 s") and card(tab, "First Light") == "3 of 4 stars"
+  expect tab.count(css(".star.won")) == 3 and tab.count(css(".star")) == 24
+}
+
+test "a run with two stars takes nothing from a flawless record" {
+  set_time_limit(120s)
+  tab = open_game()
+  flawless = `{"tenths":150,"water":3,"toppled":30,"camps":1,"is_flawless":true}`
+  tab.store(:local, "records", `{"best":{"first_light":` + flawless + `}}`)
+  tab.click("First Light")
+  run_with_rests(tab)
+  expect tab.count(role(:img, "Won")) == 2 and tab.count(css(".flawless")) == 0
+  expect tab.texts(css("#best")) == ["Your best: 15.0 s, 43 toppled, Flawless"]
+  tab.click("Menu")
+  expect card(tab, "First Light") == "4 of 4 stars, Flawless"
 }
 
 test "a wild desert has an address that opens it again" {

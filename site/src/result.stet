@@ -22,6 +22,10 @@ table advice(fate: Fate) -> Str {
   :blown_away   => "Hold ← to stall the wave until the dust devil has crossed, and then run."
 }
 
+fn spared_text() -> Text {
+  "{game.run.camps_spared()} of {game.goals.camps} camps spared"
+}
+
 pub view Result(fate: Fate) {
   <dialog.AlertDialog
     class="result"
@@ -35,6 +39,7 @@ pub view Result(fate: Fate) {
       <Stars earned={earned}/>
     } else {
       <p>{advice(fate)}</p>
+      <p class="muted" id="spared">{spared_text()}</p>
     }
     <p class="muted" id="tally">
       "{game.run.toppled()} of {game.desert.course.dominoes.size} dominoes toppled"
@@ -42,6 +47,7 @@ pub view Result(fate: Fate) {
     if records.best(game.level) is some(best) {
       <p class="muted" id="best">
         "Your best: {seconds_text(best.tenths)}, {best.toppled} toppled"
+        if best.is_flawless { ", Flawless" }
       </p>
     }
     <footer>
@@ -65,7 +71,9 @@ view Stars(earned: Score) {
     <Goal is_won={game.goals.is_within_par(earned)}>
       "{seconds_text(earned.tenths)}, par {game.goals.par_seconds}"
     </Goal>
+    <Goal is_won={game.goals.has_all_camps(earned)}>{spared_text()}</Goal>
   </ul>
+  if earned.is_flawless { <p class="flawless">"Flawless"</p> }
 }
 
 view Goal(is_won: Bool, children: view()) {

@@ -39,7 +39,8 @@ pub fn sure_lane(wave: Wave, fork: Int) -> Lane {
 
 // The branch of a fork that has its camp.
 pub fn camp_lane(wave: Wave, fork: Int) -> Lane {
-  camp = wave.course.dominoes[fork..].first_where(domino => domino.has_camp) else panic("a fork has no camp")
+  camp = wave.course.dominoes[fork..].first_where(domino => domino.has_camp)
+    else panic("a fork has no camp")
   camp.lane
 }
 
@@ -48,7 +49,9 @@ pub fn camp_lane(wave: Wave, fork: Int) -> Lane {
 pub spec fn is_water_across(run: Run, other: Int) -> Bool {
   (dominoes, index) = (run.wave.course.dominoes, run.runner.index)
   ((dominoes[index].lane, dominoes[other].lane) is (:far, :near) | (:near, :far))
-    and (every between in min(index, other)..max(index, other) { dominoes[between].lane is :far | :near })
+    and (every between in min(index, other)..max(index, other) {
+      dominoes[between].lane is :far | :near
+    })
     and dominoes[other].has_water
     and not run.water.has(other)
     and not run.wave.toppled.has(other)

@@ -7,8 +7,19 @@ import ./weight { ticks_per_second }
 // This is in millimeters a second. A wave that nobody hurries is much slower.
 const par_speed = 6600
 
+pub const most_stars = 4
+
 // Time is kept in the tenths of a second that are shown, so a star always agrees with the clock.
-pub data Score { tenths: Int, water: Int, toppled: Int }
+pub data Score {
+  tenths: Int,
+  water: Int,
+  toppled: Int,
+  // These are the camps that were spared. A record from before there were any has none.
+  camps: Int = 0,
+  // Whether a single run won every star. A record's figures can't tell, since they come from many.
+  is_flawless: Bool = false,
+}
+
 pub Score is Json
 
 pub fn Score.of(run: Run) -> Score? {
@@ -16,11 +27,28 @@ pub fn Score.of(run: Run) -> Score? {
   claim if result is some(score) {
     score.toppled == run.ending?.toppled
       and score.water == run.water.size
+      and score.camps == run.camps_spared()
       and 12 * score.tenths <= run.race_ticks < 12 * (score.tenths + 1)
   }
 
+  // A run is flawless just when it flattened no camp, collected all the water and made par.
+  spec course = run.wave.course
+  claim if result is some(score) {
+    score.is_flawless
+      == (run.flattened.size == 0
+        and run.water.size >= course.dominoes.count(domino => domino.has_water)
+        and score.tenths <= 10 * Goals(course).par_seconds)
+  }
+
   if run.ending?.fate != :arrived { return none }
-  Score { tenths: tenths(run.race_ticks), water: run.water.size, toppled: run.toppled() }
+  score = Score {
+    tenths: tenths(run.race_ticks),
+    water: run.water.size,
+    toppled: run.toppled(),
+    camps: run.camps_spared(),
+  }
+
+  Score { ..score, is_flawless: Goals(run.wave.course).stars(score) == most_stars }
 }
 
 pub fn tenths(ticks: Int) -> Int { ticks * 10 / ticks_per_second }
@@ -32,11 +60,17 @@ pub fn Score.best_with(self, other: Score) -> Score {
   claim result.water >= max(@water, other.water) and [@water, other.water].has(result.water)
   claim result.toppled >= max(@toppled, other.toppled)
     and [@toppled, other.toppled].has(result.toppled)
+  claim result.camps >= max(@camps, other.camps) and [@camps, other.camps].has(result.camps)
+
+  // Flawless is never lost, and isn't made from the best of two runs that weren't.
+  claim result.is_flawless == (@is_flawless or other.is_flawless)
 
   Score {
     tenths: min(@tenths, other.tenths),
     water: max(@water, other.water),
     toppled: max(@toppled, other.toppled),
+    camps: max(@camps, other.camps),
+    is_flawless: @is_flawless or other.is_flawless,
   }
 }
 
@@ -54,12 +88,20 @@ pub fn Goals.is_within_par(self, score: Score) -> Bool { score.tenths <= @par_se
 
 pub fn Goals.has_all_water(self, score: Score) -> Bool { score.water >= @water }
 
-// There's one star for arriving, one for the water and one for the time.
+pub fn Goals.has_all_camps(self, score: Score) -> Bool { score.camps >= @camps }
+
+// There's one star for arriving, and one each for the water, the time and the camps.
 pub fn Goals.stars(self, score: Score) -> Int {
-  1 + [@has_all_water(score), @is_within_par(score)].count(is_met => is_met)
+  1 + [@has_all_water(score), @is_within_par(score), @has_all_camps(score)].count(is_met => is_met)
 }
 
 pub proof fn no_star_is_ever_lost(goals: Goals, best: Score, latest: Score) {
   require 0 <= goals.par_seconds <= 3600
   claim goals.stars(best.best_with(latest)) >= max(goals.stars(best), goals.stars(latest))
+
+  // Nor is one traded for another.
+  spec merged = best.best_with(latest)
+  claim goals.has_all_water(merged) == (goals.has_all_water(best) or goals.has_all_water(latest))
+  claim goals.is_within_par(merged) == (goals.is_within_par(best) or goals.is_within_par(latest))
+  claim goals.has_all_camps(merged) == (goals.has_all_camps(best) or goals.has_all_camps(latest))
 }

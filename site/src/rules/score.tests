@@ -2,7 +2,8 @@ import ./course { Rank, Slab }
 
 test "a star is won on the mark, and lost just past it" {
   goals = Goals { par_seconds: 30, water: 3, camps: 2 }
-  expect goals.stars(Score { tenths: 300, water: 3, toppled: 9 }) == 3
+  expect goals.stars(Score { tenths: 300, water: 3, toppled: 9, camps: 2 }) == 4
+  expect goals.stars(Score { tenths: 300, water: 3, toppled: 9, camps: 1 }) == 3
   expect goals.stars(Score { tenths: 301, water: 3, toppled: 9 }) == 2
   expect goals.stars(Score { tenths: 301, water: 2, toppled: 9 }) == 1
 }
