@@ -1,4 +1,7 @@
 import test_tabs { BrowserTab, css, open_tab, wait }
+import ./rules/guide { Tactic }
+import ./rules/run { Run }
+import ./rules/runner { Controls, wobble_limit }
 
 // A small window and few frames keep the tests quick.
 pub fn open_game(address: Str = "/") -> BrowserTab {
@@ -41,4 +44,28 @@ pub fn run_with_rests(tab: BrowserTab) {
     hold(tab, "right", 1500ms)
     wait(200ms)
   }
+}
+
+// What the guide would do, but without its knack of resting in the air.
+pub fn human_controls(run: Run, tactic: Tactic) -> Controls {
+  var controls = guide.controls(run, tactic)
+  is_tired = run.runner.wobble > wobble_limit * 6 / 10
+  if controls.pace != :back { controls.pace = if is_tired { :still } else { :forward } }
+  controls
+}
+
+// Holds the keys for a fifth of a second. `twin` is a run that keeps in step with the page's, so
+// that a test can see what to press next.
+pub fn play_a_beat(tab: BrowserTab, edit twin: Run, controls: Controls) {
+  keys = [
+    ("right", controls.pace == :forward),
+    ("left", controls.pace == :back),
+    ("up", controls.steer > 0),
+    ("down", controls.steer < 0),
+  ].filter(key => key.1)
+  for (key, _) in keys { tab.key_down(key) }
+  if controls.leap { tab.press("space") }
+  wait(200ms)
+  for (key, _) in keys { tab.key_up(key) }
+  for tick in 0..24 { twin.advance(Controls { ..controls, leap: controls.leap and tick == 0 }) }
 }

@@ -1,24 +1,18 @@
 import codec
 import sha256 { sha256 }
+import ./helpers { human_controls }
 import ./rules/desert { Desert }
 import ./rules/domino { Domino, Lane }
 import ./rules/guide { Tactic }
 import ./rules/run { Run }
-import ./rules/runner { Controls, wobble_limit }
+import ./rules/runner { Controls }
 import ./rules/score { Goals, Score }
 
 // Plays as a person might: they decide only five times a second, and never rest in the air.
 fn play_slowly(level: Level, tactic: Tactic = :steer_to_side_branch) -> Run {
   var run = Run(Desert(level.recipe())), controls = Controls {}
   while run.ending is none and run.tick < 36_000 {
-    if run.tick % 24 == 0 {
-      controls = guide.controls(run, tactic)
-      is_tired = run.runner.wobble > wobble_limit * 6 / 10
-      if controls.pace != :back {
-        controls.pace = if is_tired { :still } else { :forward }
-      }
-    }
-
+    if run.tick % 24 == 0 { controls = human_controls(run, tactic) }
     run.advance(controls)
   }
 
