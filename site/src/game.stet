@@ -3,7 +3,7 @@ import router
 import ./cue { Tally, cues }
 import ./input { Control, Input }
 import ./level { Level, Seed }
-import ./picture/camera { Vector, place }
+import ./picture/camera { Vector, followed, running_lead }
 import ./records
 import ./rules/desert { Desert }
 import ./rules/guide
@@ -110,9 +110,8 @@ fn tick() {
 
 // The camera slides back from the oasis, to make room for the result.
 fn follow_runner() {
-  feet = place(@run.ending?.place else @run.feet())
-  lead = if @run.ending?.fate == :arrived and @screen == :playing { -3.0 } else { 2.0 }
-  @focus += (Vector { x: feet.x + lead, y: feet.y * 0.6 } - @focus) * 0.02
+  lead = if @run.ending?.fate == :arrived and @screen == :playing { -3.0 } else { running_lead }
+  @focus = followed(@focus, @run.ending?.place else @run.feet(), lead)
 }
 
 fn demonstrate() {

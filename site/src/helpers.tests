@@ -50,7 +50,10 @@ pub fn run_with_rests(tab: BrowserTab) {
 pub fn human_controls(run: Run, tactic: Tactic) -> Controls {
   var controls = guide.controls(run, tactic)
   is_tired = run.runner.wobble > wobble_limit * 6 / 10
-  if controls.pace != :back { controls.pace = if is_tired { :still } else { :forward } }
+  if controls.pace != :back {
+    controls.pace = if is_tired { :still } else { :forward }
+  }
+
   controls
 }
 
@@ -67,5 +70,7 @@ pub fn play_a_beat(tab: BrowserTab, edit twin: Run, controls: Controls) {
   if controls.leap { tab.press("space") }
   wait(200ms)
   for (key, _) in keys { tab.key_up(key) }
-  for tick in 0..24 { twin.advance(Controls { ..controls, leap: controls.leap and tick == 0 }) }
+  for tick in 0..24 {
+    twin.advance(Controls { ..controls, leap: controls.leap and tick == 0 })
+  }
 }

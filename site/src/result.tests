@@ -2,7 +2,6 @@ import test_tabs { BrowserTab, css, role, wait }
 import ./helpers { camps, card, figures, human_controls, play_a_beat, start_crossing }
 import ./level { Level }
 import ./rules/desert { Desert }
-import ./rules/guide { Tactic }
 import ./rules/run { Run }
 import ./rules/runner { Controls }
 

@@ -1,6 +1,10 @@
 import test_tabs { BrowserTab, TestColor, css, open_blank_tab, wait }
-import ./helpers { hold, start_crossing }
+import ./helpers { hold, open_game, start_crossing }
+import ./level { Level }
 import ./picture/camera { Vector }
+import ./picture/tiles { Tile }
+import ./rules/desert { Desert }
+import ./rules/wave { Wave }
 
 with test_tabs
 
@@ -25,6 +29,21 @@ test "the runner is drawn on top of the first domino, and both are gone once it 
   hold(tab, "right", 200ms)
   wait(9s)
   expect is_sand(color_at(tab, runner)) and is_sand(color_at(tab, first_domino))
+}
+
+fn is_purple(color: TestColor) -> Bool { color.r > color.g + 60 and color.b > color.r + 60 }
+
+// These have each hour in turn, and first camps on both branches.
+test "a banner flies over the first camp in full color, whatever the hour" {
+  seed = each(1, 2, 3, 4, 5, 6)
+  tab = open_game("/?seed={seed}")
+  wait(2s)
+  wave = Wave(Desert(Level.wild(seed).recipe()).course)
+  top = Tile(wave, wave.course.camps()[0]).at(0.5, 0.5, 1.0)
+  pole = Camera(Vector { x: 1.35 }, 660.0, 400.0).project(top)
+  expect is_purple(
+    tab.color_at(css("canvas"), pole.x - 2.5 * pole.scale, pole.y - 5.6 * pole.scale)
+  )
 }
 
 test "the desert behind the menu keeps still for someone who asks for less motion" {

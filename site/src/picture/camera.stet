@@ -14,6 +14,13 @@ pub fn Vector.raised(self, height: F64) -> Vector { Vector { ..self, z: @z + hei
 
 pub fn Vector.on_ground(self) -> Vector { Vector { ..self, z: 0.0 } }
 
+pub const running_lead = 2.0
+
+// A tick's move of the camera, toward a point that's `lead` meters ahead of the runner's feet.
+pub fn followed(focus: Vector, feet: Point, lead: F64) -> Vector {
+  focus + (Vector { x: meters(feet.x) + lead, y: meters(feet.y) * 0.6 } - focus) * 0.02
+}
+
 // A place on the screen, with how many pixels a meter covers there.
 pub data Pixel { x: F64, y: F64, scale: F64 = 1.0 }
 
@@ -55,7 +62,7 @@ pub fn Camera.new(focus: Vector, width: F64, height: F64, has_menu: Bool = false
     horizon: height * (0.23 + 0.07 * narrowness + down),
     focus,
     center: width * (0.4 - 0.08 * narrowness + right),
-    focal_length: min(height * 0.95, width * 1.6),
+    focal_length: min(height * 0.95, width * 1.45),
     eye: (focus.on_ground() - forward * distance).raised(eye_height),
     forward,
   }

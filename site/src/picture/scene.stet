@@ -7,6 +7,7 @@ import ../rules/run { Run }
 import ../rules/wave { Wave, last_steering_tilt }
 import ./brush { Brush }
 import ./camera { Vector }
+import ./camp { Camp }
 import ./dust
 import ./figure { Figure }
 import ./light { rgb }
@@ -18,7 +19,7 @@ import ./solid { Face }
 import ./stones
 import ./tiles { Tile }
 
-type Shape = tile(Tile) | stone(faces: List<Face>, color: Int) | devil
+type Shape = tile(Tile) | stone(faces: List<Face>, color: Int) | tents(Camp) | campers(Camp) | devil
 
 // Something that stands on the sand. A higher `layer` is further from the viewer.
 data Prop { shape: Shape, foot: Vector, layer: Int = 0 }
@@ -34,6 +35,12 @@ pub fn draw(brush: Brush, desert: Desert, run: Run) {
   props = props_in_view(brush, desert, run)
   draw_shadows(brush, props)
   for prop in props { draw_prop(brush, run, prop) }
+
+  // No rock or devil hides a banner, and no banner hides the water.
+  for index in desert.course.camps().reversed() { camp.draw_banner(brush, run.wave, index) }
+  for prop in props {
+    if prop.shape is :tile(tile) { markers.draw_water(brush, run, tile.index) }
+  }
 
   // The runner goes on top, so that a nearer domino never hides them.
   if run.ending is none {
@@ -51,6 +58,13 @@ fn props_in_view(brush: Brush, desert: Desert, run: Run) -> List<Prop> {
   var props = List<Prop>()
   for index, piece in run.wave.pieces {
     if not piece.is_buried() { props.push(tile_prop(run.wave, index)) }
+  }
+
+  for index in desert.course.camps() {
+    pitched = Camp(run.wave, index)
+    foot = pitched.foot
+    props.push(Prop { shape: :tents(pitched), foot, layer: side_of(foot) })
+    props.push(Prop { shape: :campers(pitched), foot, layer: 2 * side_of(foot) })
   }
 
   for spot in desert.rocks {
@@ -109,7 +123,8 @@ fn draw_shadows(brush: Brush, props: [Prop]) {
     match prop.shape {
       :tile(tile) => solid.trace_shadow(brush, tile.faces())
       :stone(faces, _) => solid.trace_shadow(brush, faces)
-      :devil => {}
+      :tents(pitched) => for faces in pitched.tents() { solid.trace_shadow(brush, faces) }
+      :campers(_) | :devil => {}
     }
   }
 
@@ -121,10 +136,11 @@ fn draw_prop(brush: Brush, run: Run, prop: Prop) {
   match prop.shape {
     :tile(tile) => {
       tiles.draw(brush, run.wave, tile)
-      markers.draw_water(brush, run, tile.index)
       dust.draw_puffs(brush, tile, F64(run.wave.pieces[tile.index].pose.sunk) / F64(buried_depth))
     }
     :stone(faces, color) => solid.draw(brush, faces, rgb(color))
+    :tents(pitched) => camp.draw_tents(brush, pitched)
+    :campers(pitched) => camp.draw_campers(brush, pitched)
     :devil => dust.draw_devil(brush, prop.foot)
   }
 }

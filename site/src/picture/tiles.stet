@@ -10,11 +10,12 @@ import ./camera { Vector, meters }
 import ./light { rgb }
 import ./solid { Face }
 
-// A fork and a dead end each have a color that can be seen from a long way off.
-table Glaze | body: Int | pips: Int {
-  ivory     | 0xfffaf0  | 0x33283f
-  teal      | 0x2fc4bd  | 0xffffff
-  red       | 0xee4b3c  | 0xffffff
+// A fork, a dead end and a camp each have a color that can be seen from a long way off.
+pub table Glaze | body: Int | pips: Int {
+  ivory         | 0xfffaf0  | 0x33283f
+  teal          | 0x2fc4bd  | 0xffffff
+  red           | 0xee4b3c  | 0xffffff
+  purple        | 0xa445ff  | 0xffffff
 }
 
 // A domino as a box: the middle of its pivot, and its three edges.
@@ -75,6 +76,7 @@ fn Tile.back_light(self) -> F64 { 0.74 + 0.2 * @back.z / meters(thickness) }
 
 fn glaze_of(wave: Wave, index: Int) -> Glaze {
   if wave.course.dominoes[index].lane == :fork { return :teal }
+  if wave.course.dominoes[index].has_camp { return :purple }
   if is_dead_end(wave, index) { :red } else { :ivory }
 }
 

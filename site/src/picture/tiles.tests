@@ -30,6 +30,12 @@ test "a fork is teal, and only the domino before a break is red" {
     == [:ivory, :teal, :red, :ivory, :ivory, :ivory, :ivory]
 }
 
+test "only a camp's domino is purple" {
+  wave = Wave(Desert(Recipe { seed: 9, forks: 1 }).course)
+  expect List.filled_by(43, index => index).filter(index => glaze_of(wave, index) == :purple)
+    == [12]
+}
+
 test "a fork that leaves a branch standing isn't drawn falling through it" {
   branches = Rank {
     spacing: 40,
