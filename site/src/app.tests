@@ -37,6 +37,7 @@ test "a runner who stands still is swallowed" {
   // Nor is the camp lost, though the wave has long passed it.
   wait(12s)
   expect tab.is_visible("1 of 1 camps spared") and camps(tab) == "Camps 1 of 1"
+  expect tab.count(css(".chart-camp")) == 1 and tab.count(css(".chart-camp.flattened")) == 0
   expect tab.stored(:local, "records") is none
 }
 
@@ -112,7 +113,7 @@ test "holding ↑ sends the wave down the far branch alone, where the last drop 
   expect card(tab, "First Light") == "4 of 4 stars, Flawless"
 }
 
-test "the count of camps drops as the camp's domino starts to fall" {
+test "the count and the map lose a camp as the camp's domino starts to fall" {
   set_time_limit(120s)
   tab = start_crossing()
   tab.key_down("down")
@@ -124,6 +125,7 @@ test "the count of camps drops as the camp's domino starts to fall" {
     wait(100ms)
     toppled = figures(tab)[0].to_int() else panic("the count isn't a number")
     expect camps(tab) == if toppled < 11 { "Camps 1 of 1" } else { "Camps 0 of 1" }
+    expect tab.count(css(".chart-camp.flattened")) == if toppled < 11 { 0 } else { 1 }
   }
 
   expect camps(tab) == "Camps 0 of 1"

@@ -26,15 +26,33 @@ fn links(course: Course) -> Text {
   path
 }
 
+// The corners of a tent, which is just outside its branch so as to leave room for the water.
+fn tent(course: Course, index: Int, is_flattened: Bool) -> Text {
+  domino = course.dominoes[index]
+  x = across(course, domino.x).round() - 3.0
+  ground = if domino.lane == :far { -9 } else { 18 }
+  ridge = ground - (if is_flattened { 2 } else { 9 })
+  "{x - 6.0},{ground} {x},{ridge} {x + 6.0},{ground}"
+}
+
 pub view Chart() {
   live path = links(game.desert.course)
   live feet = game.run.ending?.place else game.run.feet()
   live x = across(game.desert.course, @feet.x).clamp(0.0, chart_width).round_to(1)
   live percent = (100.0 * @x / chart_width).to_int_clamped()
   live water = game.run.water
+  live flattened = game.run.flattened
 
   <svg class="chart" viewBox="-8 -19 422 38" role="img" aria-label="Map, {@percent}% of the way">
     <path d={@path}/>
+    for index in game.desert.course.camps() {
+      is_flattened = @flattened.has(index)
+      <polygon
+        class="chart-camp"
+        class.flattened={is_flattened}
+        points={tent(game.desert.course, index, is_flattened)}
+      />
+    }
     for index, domino in game.desert.course.dominoes key index {
       if domino.has_water and not @water.has(index) {
         <circle

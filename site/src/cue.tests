@@ -2,7 +2,7 @@ import ./level { Level }
 import ./rules/desert { Desert }
 import ./rules/guide
 
-test "each drop, leap and ending is heard once" {
+test "each drop, flattened camp, leap and ending is heard once" {
   var run = Run(Desert(Level.crossing(:broken_road).recipe())), heard = List<Cue>()
   for _ in 0..6000 {
     before = Tally(run)
@@ -12,5 +12,5 @@ test "each drop, leap and ending is heard once" {
 
   expect heard.first() == Cue.clack(1)
   expect heard.filter(cue => cue is not :clack(_))
-    == [:water, :water, :leap, :water, :water, :leap, :water, :fanfare]
+    == [:water, :water, :leap, :water, :collapse, :water, :leap, :water, :fanfare]
 }

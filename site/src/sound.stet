@@ -30,6 +30,9 @@ pub fn play(cue: Cue) {
       ring(Tone { pitch: note(tune[(count - 1) % tune.size]), volume: 0.16, seconds: 0.55 })
     }
     :water => ring(Tone { pitch: note(19), bend: 2.0, volume: 0.18, seconds: 0.22 })
+    :collapse => for beat, semitones in [6, 1, -5] {
+      ring(Tone { pitch: note(semitones), bend: 0.6, volume: 0.25, seconds: 0.4, delay: 0.13 * F64(beat) })
+    }
     :leap => ring(Tone { pitch: note(0), bend: 3.0, volume: 0.1, seconds: 0.5 })
     :downfall => ring(Tone { pitch: note(7), bend: 0.2, volume: 0.22, seconds: 1.1 })
     :fanfare => for beat, semitones in [0, 4, 7, 12, 16] {
