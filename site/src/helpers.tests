@@ -1,4 +1,7 @@
 import test_tabs { BrowserTab, css, open_tab, wait }
+import ./level { Crossing, Level }
+import ./picture/camera { Vector, followed, running_lead }
+import ./rules/desert { Desert }
 import ./rules/guide { Tactic }
 import ./rules/run { Run }
 import ./rules/runner { Controls, wobble_limit }
@@ -57,9 +60,13 @@ pub fn human_controls(run: Run, tactic: Tactic) -> Controls {
   controls
 }
 
-// Holds the keys for a fifth of a second. `twin` is a run that keeps in step with the page's, so
-// that a test can see what to press next.
-pub fn play_a_beat(tab: BrowserTab, edit twin: Run, controls: Controls) {
+// This keeps in step with the page, so that a test can tell what to press and where to look.
+pub data Twin { run: Run, focus: Vector = Vector {} }
+
+pub fn Twin.new(crossing: Crossing) -> Twin { Twin { run: Run(Desert(Level.crossing(crossing).recipe())) } }
+
+// Holds the keys for a fifth of a second.
+pub fn play_a_beat(tab: BrowserTab, edit twin: Twin, controls: Controls) {
   keys = [
     ("right", controls.pace == :forward),
     ("left", controls.pace == :back),
@@ -71,6 +78,7 @@ pub fn play_a_beat(tab: BrowserTab, edit twin: Run, controls: Controls) {
   wait(200ms)
   for (key, _) in keys { tab.key_up(key) }
   for tick in 0..24 {
-    twin.advance(Controls { ..controls, leap: controls.leap and tick == 0 })
+    twin.run.advance(Controls { ..controls, leap: controls.leap and tick == 0 })
+    twin.focus = followed(twin.focus, twin.run.feet(), running_lead)
   }
 }

@@ -1,19 +1,15 @@
 import test_tabs { BrowserTab, css, role, wait }
-import ./helpers { camps, card, figures, human_controls, play_a_beat, start_crossing }
-import ./level { Level }
-import ./rules/desert { Desert }
+import ./helpers { Twin, card, figures, human_controls, play_a_beat, start_crossing }
 import ./rules/run { Run }
 import ./rules/runner { Controls }
 
 with test_tabs
 
-fn broken_road() -> Run { Run(Desert(Level.crossing(:broken_road).recipe())) }
-
 // Crosses Broken Road, and returns the hints that were shown on the way.
 fn cross(tab: BrowserTab, decide: fn(Run) -> Controls) -> List<Text> {
-  var twin = broken_road(), hints = List<Text>()
-  while twin.ending is none {
-    play_a_beat(tab, edit twin, decide(twin))
+  var twin = Twin(:broken_road), hints = List<Text>()
+  while twin.run.ending is none {
+    play_a_beat(tab, edit twin, decide(twin.run))
     hints.append(tab.texts(css(".hints p")))
   }
 
@@ -29,7 +25,7 @@ fn expect_goals(tab: BrowserTab, water: Int, spared: Int) {
 test "steering from both camps and leaping for the water is flawless" {
   set_time_limit(300s)
   tab = start_crossing("Broken Road")
-  hints = cross(tab, twin => human_controls(twin, :spare_camps))
+  hints = cross(tab, run => human_controls(run, :spare_camps))
   expect Set.of(hints.filter(hint => hint.contains("Camp") or hint.contains("water"))).keys() == [
     "Camp on the far branch! Hold ↓ to steer clear.",
     "Camp on the near branch! Hold ↑ to steer clear.",
@@ -42,15 +38,15 @@ test "steering from both camps and leaping for the water is flawless" {
 test "four stars that are gathered over two runs aren't flawless" {
   set_time_limit(600s)
   tab = start_crossing("Broken Road")
-  _ = cross(tab, twin => Controls { ..human_controls(twin, :topple_both), steer: 0 })
+  _ = cross(tab, run => Controls { ..human_controls(run, :topple_both), steer: 0 })
   expect_goals(tab, 5, 0)
   expect tab.count(role(:img, "Won")) == 3
 
   // This steers near and then far, and leaps only at the break.
   tab.click("Run again")
-  _ = cross(tab, twin => Controls {
-    ..human_controls(twin, :spare_camps),
-    leap: human_controls(twin, :topple_both).leap,
+  _ = cross(tab, run => Controls {
+    ..human_controls(run, :spare_camps),
+    leap: human_controls(run, :topple_both).leap,
   })
 
   expect_goals(tab, 4, 2)

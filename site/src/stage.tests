@@ -1,9 +1,11 @@
 import test_tabs { BrowserTab, TestColor, css, open_blank_tab, wait }
-import ./helpers { hold, open_game, start_crossing }
+import ./helpers { Twin, camps, hold, human_controls, open_game, play_a_beat, start_crossing }
 import ./level { Level }
-import ./picture/camera { Vector }
+import ./picture/camera { Vector, meters }
+import ./picture/markers
 import ./picture/tiles { Tile }
 import ./rules/desert { Desert }
+import ./rules/runner { Controls }
 import ./rules/wave { Wave }
 
 with test_tabs
@@ -16,7 +18,7 @@ fn color_at(tab: BrowserTab, point: Vector) -> TestColor {
 
 // These are the middle of the first domino's near side, and the runner's chest.
 const first_domino = Vector { x: -0.65, y: -1.7, z: 5.0 }
-const runner = Vector { x: -0.6, z: 8.7 }
+const chest = Vector { x: -0.6, z: 8.7 }
 
 fn is_sand(color: TestColor) -> Bool { color.r - color.b > 70 }
 
@@ -25,10 +27,10 @@ fn is_navy(color: TestColor) -> Bool { color.r < 60 and color.b > color.r + 30 }
 test "the runner is drawn on top of the first domino, and both are gone once it has sunk" {
   tab = start_crossing()
   wait(3s)
-  expect is_navy(color_at(tab, runner)) and not is_sand(color_at(tab, first_domino))
+  expect is_navy(color_at(tab, chest)) and not is_sand(color_at(tab, first_domino))
   hold(tab, "right", 200ms)
   wait(9s)
-  expect is_sand(color_at(tab, runner)) and is_sand(color_at(tab, first_domino))
+  expect is_sand(color_at(tab, chest)) and is_sand(color_at(tab, first_domino))
 }
 
 fn is_purple(color: TestColor) -> Bool { color.r > color.g + 60 and color.b > color.r + 60 }
@@ -44,6 +46,59 @@ test "a banner flies over the first camp in full color, whatever the hour" {
   expect is_purple(
     tab.color_at(css("canvas"), pole.x - 2.5 * pole.scale, pole.y - 5.6 * pole.scale)
   )
+}
+
+// The colors on a line across the ring's left side, from the outside in.
+fn across_the_ring(tab: BrowserTab, twin: Twin) -> List<TestColor> {
+  ring = markers.ring(Camera(twin.focus, 660.0, 400.0), twin.run) else panic("there's no ring")
+  List.filled_by(
+    12,
+    step => tab.color_at(css("canvas"), ring.at.x - ring.size * (1.6 - 0.1 * F64(step)), ring.at.y),
+  )
+}
+
+const ring_purple = TestColor { r: 0xa4, g: 0x45, b: 0xff, a: 255 }
+const ring_teal = TestColor { r: 0x2f, g: 0xe8, b: 0xd6, a: 255 }
+
+test "the ring is purple on a camp, which is spared by hanging back there and not by running" {
+  set_time_limit(300s)
+  tab = start_crossing("Broken Road")
+  var twin = Twin(:broken_road)
+  while twin.run.runner.leap_target(twin.run.wave) != 47 {
+    play_a_beat(tab, edit twin, human_controls(twin.run, :spare_camps))
+  }
+
+  expect across_the_ring(tab, twin).has(ring_purple)
+  play_a_beat(tab, edit twin, Controls { pace: :back, leap: true })
+  hold(tab, "left", 4s)
+  expect camps(tab) == "Camps 2 of 2"
+  hold(tab, "right", 200ms)
+  expect camps(tab) == "Camps 1 of 2"
+}
+
+fn is_rock(color: TestColor) -> Bool { color.r < 190 and color.r > color.g + 25 > color.b + 35 }
+
+test "the ring shows through rock, and a devil's track is dark on the sand" {
+  set_time_limit(300s)
+  tab = start_crossing("Devil’s Noon")
+  var twin = Twin(:devils_noon), beats_on_rock = 0
+  devil = copy twin.run.devils[0]
+  while twin.run.feet().x < devil.x - 20_000 {
+    play_a_beat(tab, edit twin, human_controls(twin.run, :topple_both))
+    if twin.run.runner.leap_target(twin.run.wave) is none { continue }
+    colors = across_the_ring(tab, twin)
+    expect colors.has(ring_teal) or colors.has(ring_purple)
+    if is_rock(colors[0]) or is_rock(colors[11]) { beats_on_rock += 1 }
+  }
+
+  expect beats_on_rock > 0
+  camera = Camera(twin.focus, 660.0, 400.0)
+  reds = [0.0, 6.0].map(offset => {
+    pixel = camera.project(Vector { x: meters(devil.x) + offset, y: meters(devil.y) - 10.0 })
+    tab.color_at(css("canvas"), pixel.x, pixel.y).r
+  })
+
+  expect reds[0] < reds[1] - 60
 }
 
 test "the desert behind the menu keeps still for someone who asks for less motion" {

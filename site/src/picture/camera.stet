@@ -56,14 +56,18 @@ pub fn Camera.new(focus: Vector, width: F64, height: F64, has_menu: Bool = false
     (0.0, 0.22)
   }
 
+  // A narrow screen doesn't follow the runner out to the near branch, which would put the ring on
+  // the far one off its edge.
+  aim = Vector { x: focus.x, y: max(focus.y, focus.y * (1.0 - narrowness)) }
+
   Camera {
     width,
     height,
     horizon: height * (0.23 + 0.07 * narrowness + down),
     focus,
-    center: width * (0.4 - 0.08 * narrowness + right),
+    center: width * (0.4 - 0.04 * narrowness + right),
     focal_length: min(height * 0.95, width * 1.45),
-    eye: (focus.on_ground() - forward * distance).raised(eye_height),
+    eye: (aim - forward * distance).raised(eye_height),
     forward,
   }
 }

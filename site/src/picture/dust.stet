@@ -24,7 +24,17 @@ pub fn draw_track(brush: Brush, devil: Devil) {
       + Vector { y: meters(sweep_width).copysign(angle.sin()) }
   })
 
-  brush.fill(brush.projected(outline), rgb(brush.hour.shade).css(alpha: 0.22))
+  // It's dark, with a pale edge and pale swirls, so that it can't be taken for a shadow.
+  edge = brush.projected(outline + [outline[0]])
+  swirls = List.filled_by(177, step => {
+    angle = tau * F64(step) / 16.0
+    middle + Vector { x: 1.1 * angle.sin(), y: meters(sweep_width) * (F64(step) / 88.0 - 1.0) + 0.9 * angle.cos() }
+  })
+
+  scale = brush.camera.project(middle).scale
+  brush.fill(edge, brush.hazy(rgb(0x3a1c24), middle).css(alpha: 0.7))
+  brush.stroke([brush.projected(swirls)], 0.1 * scale, rgb(brush.hour.glow).css(alpha: 0.6))
+  brush.stroke([edge], 0.28 * scale, brush.hazy(rgb(0xffe066), middle).css())
 }
 
 pub fn draw_devil(brush: Brush, foot: Vector) {

@@ -5,8 +5,12 @@ import ../rules/footing { point_on }
 import ../rules/run { Run, last_water_tilt }
 import ../rules/runner { wobble_limit }
 import ./brush { Brush }
-import ./camera { Pixel, Vector, meters, place }
+import ./camera { Camera, Pixel, Vector, meters, place }
 import ./light { rgb }
+import ./tiles { Glaze }
+
+// However small the screen, the ring is twice this many pixels wide.
+const least_ring_size = 22.0
 
 // Water hangs above its domino. It bursts if the domino falls from under it, and is gone at once if
 // the runner collects it.
@@ -50,15 +54,29 @@ fn draw_arc(brush: Brush, at: Pixel, share: F64, width: F64, style: Str) {
   brush.pen.stroke()
 }
 
+// Where a leap would land. `size` is half its width, in pixels.
+pub data Ring { at: Pixel, size: F64, color: Int }
+
+pub fn ring(camera: Camera, run: Run) -> Ring? {
+  target = try run.runner.leap_target(run.wave)
+  at = camera.project(place(point_on(run.wave, target, 0)) + Vector { x: 0.6 })
+  is_on_camp = run.wave.course.dominoes[target].has_camp and not run.wave.toppled.has(target)
+  Ring {
+    at,
+    size: max(1.9 * at.scale, least_ring_size),
+    color: if is_on_camp { Glaze.purple.body } else { 0x2fe8d6 },
+  }
+}
+
+// It has a dark edge and a light one, to stand out on any domino at any hour.
 pub fn draw_leap_target(brush: Brush, run: Run) {
-  target = run.runner.leap_target(run.wave) else return
-  at = brush.camera.project(place(point_on(run.wave, target, 0)) + Vector { x: 0.6 })
-  size = (1.15 + 0.1 * (brush.seconds * 8.0).sin()) * at.scale
+  Ring { at, size, color } = ring(brush.camera, run) else return
+  pulsed = size * (1.0 + 0.06 * (brush.seconds * 8.0).sin())
   brush.pen.begin_path()
-  brush.pen.ellipse(at.x, at.y, size, size * 0.45, 0, 0, tau)
-  for (width, style) in [(0.34, "#0b5560"), (0.18, "#5ff5e6")] {
-    brush.pen.line_width = width * at.scale
-    brush.pen.stroke_style = style
+  brush.pen.ellipse(at.x, at.y, pulsed, pulsed * 0.5, 0, 0, tau)
+  for (width, shade) in [(0.5, 0x1b1430), (0.38, 0xffffff), (0.26, color)] {
+    brush.pen.line_width = width * size
+    brush.pen.stroke_style = rgb(shade).css()
     brush.pen.stroke()
   }
 }

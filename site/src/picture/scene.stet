@@ -30,10 +30,10 @@ pub fn draw(brush: Brush, desert: Desert, run: Run) {
   sky.draw(brush)
   sand.draw(brush)
   oasis.draw(brush, desert.course)
-  for devil in desert.devils { dust.draw_track(brush, devil) }
 
   props = props_in_view(brush, desert, run)
   draw_shadows(brush, props)
+  for devil in desert.devils { dust.draw_track(brush, devil) }
   for prop in props { draw_prop(brush, run, prop) }
 
   // No rock or devil hides a banner, and no banner hides the water.
@@ -42,7 +42,7 @@ pub fn draw(brush: Brush, desert: Desert, run: Run) {
     if prop.shape is :tile(tile) { markers.draw_water(brush, run, tile.index) }
   }
 
-  // The runner goes on top, so that a nearer domino never hides them.
+  // The runner goes on top, with the ring, so that no rock or nearer domino hides either.
   if run.ending is none {
     markers.draw_leap_target(brush, run)
     markers.draw_wobble(brush, run)
