@@ -63,7 +63,9 @@ pub fn human_controls(run: Run, tactic: Tactic) -> Controls {
 // This keeps in step with the page, so that a test can tell what to press and where to look.
 pub data Twin { run: Run, focus: Vector = Vector {} }
 
-pub fn Twin.new(crossing: Crossing) -> Twin { Twin { run: Run(Desert(Level.crossing(crossing).recipe())) } }
+pub fn Twin.new(crossing: Crossing) -> Twin {
+  Twin { run: Run(Desert(Level.crossing(crossing).recipe())) }
+}
 
 // Holds the keys for a fifth of a second.
 pub fn play_a_beat(tab: BrowserTab, edit twin: Twin, controls: Controls) {

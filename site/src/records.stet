@@ -18,6 +18,10 @@ fn Records.of_level(self, level: Level) -> Score? { copy @best.get(level.key()) 
 fn Records.add(edit self, level: Level, latest: Score) {
   // A score goes into its own level's record, and into no other.
   claim @of_level(level) == latest.best_with(old @of_level(level) else latest)
+
+  // A record is flawless only if it was already, or this run was.
+  claim (@of_level(level)?.is_flawless == true)
+    == (latest.is_flawless or old @of_level(level)?.is_flawless == true)
   claim every other: Level {
     other == level or @of_level(other) == (old self).of_level(other)
   }

@@ -31,7 +31,13 @@ pub fn play(cue: Cue) {
     }
     :water => ring(Tone { pitch: note(19), bend: 2.0, volume: 0.18, seconds: 0.22 })
     :collapse => for beat, semitones in [6, 1, -5] {
-      ring(Tone { pitch: note(semitones), bend: 0.6, volume: 0.25, seconds: 0.4, delay: 0.13 * F64(beat) })
+      ring(Tone {
+        pitch: note(semitones),
+        bend: 0.6,
+        volume: 0.25,
+        seconds: 0.4,
+        delay: 0.13 * F64(beat),
+      })
     }
     :leap => ring(Tone { pitch: note(0), bend: 3.0, volume: 0.1, seconds: 0.5 })
     :downfall => ring(Tone { pitch: note(7), bend: 0.2, volume: 0.22, seconds: 1.1 })

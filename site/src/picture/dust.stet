@@ -28,7 +28,10 @@ pub fn draw_track(brush: Brush, devil: Devil) {
   edge = brush.projected(outline + [outline[0]])
   swirls = List.filled_by(177, step => {
     angle = tau * F64(step) / 16.0
-    middle + Vector { x: 1.1 * angle.sin(), y: meters(sweep_width) * (F64(step) / 88.0 - 1.0) + 0.9 * angle.cos() }
+    middle + Vector {
+      x: 1.1 * angle.sin(),
+      y: meters(sweep_width) * (F64(step) / 88.0 - 1.0) + 0.9 * angle.cos(),
+    }
   })
 
   scale = brush.camera.project(middle).scale

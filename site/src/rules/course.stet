@@ -157,6 +157,7 @@ pub fn Course.ahead_of(self, index: Int) -> List<Int> {
 // The dominoes that have camps, in order along the course.
 pub fn Course.camps(self) -> List<Int> {
   claim result == range_list(0, @dominoes.size).filter(index => @dominoes[index].has_camp)
+  claim every index, domino in @dominoes { result.has(index) == domino.has_camp }
 
   var found = List<Int>()
   for index, domino in @dominoes {

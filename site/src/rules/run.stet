@@ -225,10 +225,13 @@ pub fn Run.toppled(self) -> Int {
 
 // This is the number of camps that's shown and saved.
 pub fn Run.camps_spared(self) -> Int {
-  claim 0 <= result <= @wave.course.camps().size
+  claim result
+    == @wave.course.camps().size - @wave.course.camps().count(index => @flattened.has(index))
 
   // All are spared only if none has been flattened.
   claim (result == @wave.course.camps().size) == (@flattened.size == 0)
 
-  @wave.course.camps().count(index => not @flattened.has(index))
+  camps = @wave.course.camps()
+  prove @flattened.size == 0 or camps.has(@flattened.key_at(0))
+  camps.count(index => not @flattened.has(index))
 }
