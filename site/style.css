@@ -60,8 +60,8 @@ button.primary { color: #2a1b3d; background: var(--gold); font-weight: 700 }
 .chart-oasis { fill: #3fd0cf; stroke: #6fb85a; stroke-width: 3 }
 .chart-runner { fill: #ff4a5f; stroke: white; stroke-width: 1.5 }
 
-/* The hint goes over the dunes, just above where the player is looking. */
-.hints { position: absolute; inset: max(25%, 76px) 12px auto; display: grid; justify-items: center; pointer-events: none }
+/* The hint goes over the horizon, just above the camps' banners and where the player is looking. */
+.hints { position: absolute; inset: max(20%, 76px) 12px auto; display: grid; justify-items: center; pointer-events: none }
 .hints p { margin: 0; padding: 8px 20px; border-radius: 20px; background: var(--glass); font-size: 1.1rem; font-weight: 600; text-align: center }
 .hints p.urgent { background: #c81e3a }
 
@@ -123,6 +123,7 @@ dialog .flawless { margin-block: -4px 8px; font-size: 1.5rem; line-height: 1.1 }
 .menu button.crossing {
   display: grid;
   grid-template-columns: 1fr auto;
+  align-content: start;
   justify-items: start;
   gap: 2px 4px;
   width: 100%;
@@ -179,6 +180,14 @@ dialog .flawless { margin-block: -4px 8px; font-size: 1.5rem; line-height: 1.1 }
   .menu { inset: 12px auto auto 50%; translate: -50% 0; gap: 10px; padding: 18px }
 }
 
+/* A narrow card has no room for four stars beside its best time. */
+@media (max-width: 410px) {
+  .menu button.crossing { padding-inline: 8px }
+  .crossing small { grid-column: 1 / -1 }
+  .crossing .flawless { grid-column: auto; font-size: 0.75rem }
+  .crossing svg { width: 12px; height: 12px }
+}
+
 @media (max-height: 480px) {
   .hud { top: 6px; gap: 12px; padding-block: 2px }
   .hud dl { gap: 8px }
@@ -190,4 +199,9 @@ dialog .flawless { margin-block: -4px 8px; font-size: 1.5rem; line-height: 1.1 }
   .menu button.crossing { padding-block: 4px 7px }
   dialog { padding-block: 16px }
   dl.shortcuts { display: none }
+  dialog.result { padding-block: 10px }
+  dialog.result :is(p, ul, h2, footer, .muted + .muted) { margin-block: 0 4px }
+  dialog.result h2 { font-size: 1.5rem }
+  dialog.result .flawless { font-size: 1.2rem }
+  .goals svg { width: 28px; height: 28px }
 }

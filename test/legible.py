@@ -6,12 +6,13 @@ import collections, itertools, re, struct, subprocess, sys, zlib
 LEAST_CONTRAST = 4.5
 START = 'tab.click("First Light")'
 FAILED_SAVE = START + '; tab.set_storage_full(true); tab.click("Mute")'
+RECORDS = '{"best":{"first_light":{"tenths":189,"water":3,"toppled":30,"camps":1,"is_flawless":true}}}'
 NOTICE = "#notices p > *"
 CARD = "dialog :is(h2, p, li, kbd, button)"
 
 # Each screen has the steps that lead to it from the menu, and the elements to read there.
 SCREENS = {
-    "menu": ("wait(1s)", ".menu :is(h1, p, strong, small, input, .wild button)"),
+    "menu": (f'tab.store(:local, "records", `{RECORDS}`)', ".menu :is(h1, p, strong, small, em, input, .wild button)"),
     "run": (START, ".hud :is(h1, dt, dd), .hints p, .pad span"),
     "pause": (START + '; tab.press("p")', CARD),
     "result": (START + '; hold(tab, "right", 200ms); wait(8s)', CARD),

@@ -109,6 +109,12 @@ test "holding ↑ sends the wave down the far branch alone, where the last drop 
   expect figures(tab)[1] == "3 of 3" and tab.count(role(:img, "Won")) == 4
   expect tab.is_visible("1 of 1 camps spared") and tab.texts(css(".flawless")) == ["Flawless"]
   expect tab.texts(css("#best")) == ["Your best: {figures(tab)[2]}, 30 toppled, Flawless"]
+
+  // This is the tallest result, and its buttons still fit on a phone that's on its side.
+  tab.resize(568, 320)
+  (dialog, button) = (tab.bounding_box(css("dialog")), tab.bounding_box("Menu"))
+  expect button.y + button.height <= dialog.y + dialog.height
+    and tab.bounding_box(css("dialog .eyebrow")).y >= dialog.y
   tab.reload()
   expect card(tab, "First Light") == "4 of 4 stars, Flawless"
 }

@@ -55,6 +55,20 @@ test "a record from before there were camps keeps its figures and stars, and isn
   expect tab.count(css(".star.won")) == 3 and tab.count(css(".star")) == 24
 }
 
+test "the menu fits across a phone, with four stars and Flawless on its cards" {
+  tab = open_game()
+  flawless = `{"tenths":1050,"water":11,"toppled":30,"camps":5,"is_flawless":true}`
+  tab.store(
+    :local,
+    "records",
+    `{"best":{"first_light":` + flawless + `,"moon_run":` + flawless + `}}`,
+  )
+  for width in [320, 360, 390, 412, 430] {
+    tab.resize(width, 720)
+    expect tab.count(css(".flawless")) == 2 and not tab.overflows_horizontally(css(".menu"))
+  }
+}
+
 test "a run with two stars takes nothing from a flawless record" {
   set_time_limit(120s)
   tab = open_game()
