@@ -47,11 +47,14 @@ These are proved for every course and every input, of calls that return.
 - **Each course has a route from end to end whose gaps are all short enough to carry the wave.** However a falling domino is ridden, it turns on every tick until it leans 64 degrees or a neighbor ahead has toppled. By 45 degrees, each neighbor that's in its way across such a gap has toppled.
 - **Standing dominoes are too far apart to cross.** The runner leaves a domino only by stepping to a neighbor that's within a stride, or by leaping, and standing neighbors are never within a stride.
 - **A leap lands on the other branch of the same fork,** on the nearest domino that has sunk no more than 0.65 m, and only if its heel is within 7 m along the row at take-off. A runner on foot who asks for such a leap makes it, and the sand never takes them as they touch down.
-- **The hint to leap is given only when there's somewhere to land,** and the runner is on foot or about to be. One who's on foot on a dead end and can leap always gets it. That a press just before touchdown is remembered is only tested.
+- **"Leap! Press Space." is shown only when there's somewhere to land,** and the runner is on foot or about to be. One who's on foot on a dead end and can leap always gets it. That a press just before touchdown is remembered is only tested.
+- **The hint to leap for the water is given only when there's such water,** and a runner who has it ahead always gets a hint. That the other hints come first is only tested.
 - **Running puts your weight forward and hanging back puts it behind.** In the formula for a fall's speed, weight in front always adds speed and weight behind always takes some away, down to a creep.
 - **A run is scored for what happened in it.** Water is collected just when the runner stands on its domino, and that leans 24 degrees or less. The clock counts each tick from the first fall. Only a runner who rides the last domino arrives, and only one on foot is swallowed.
-- **A result doesn't change once the run has ended.** Merging it into a record keeps the best of each figure, never loses a star, and leaves every other level's record alone. No two levels share a record, and nothing saves one but `play` in game.stet, which moves the player's run on.
-- **Every wild desert has the same recipe,** with the seed that it's named for.
+- **A camp counts as flattened exactly when its domino has started to fall by the run's ending,** on the ending's own tick too. The flattened ones are a set, so each counts once, and the camps spared are the rest of the course's.
+- **A run is Flawless exactly when it arrives within par, with all the water and no camp flattened.** Adding a score to a record leaves that Flawless just if one of the two was. That the page saves the run's own score is only tested.
+- **A result doesn't change once the run has ended.** Merging it into a record keeps the best of each figure, never loses a star or Flawless, and leaves every other level's record alone. No two levels share a record, and nothing saves one but `play` in game.stet, which moves the player's run on.
+- **Every wild desert has the same recipe,** with the seed that it's named for. A recipe asks for the first camp by the water just for an even wild seed.
 
 ### Where the proofs stop
 
@@ -69,11 +72,12 @@ A leap is measured between points that footing.stet works out, and it's only tes
 - That fallen dominoes sink, that only the domino under the runner feels their weight, and that it changes the wave's pace by enough to matter.
 - That a seed gives the desert that it always has. The six crossings and 500 or so wild deserts are compared with fixed fingerprints, and one run of each crossing with a fixed time.
 - That a desert's rows vary, fork around rocks and meet again, and that each of its forks is on the route.
+- That each fork has one camp, where the rules above put it, that flattening one doesn't end a run, and that the fork's hint names the key that spares it.
 - That steering a fork topples the branch you chose, and that a stalled wave can be escaped by a leap. You can still be too late, if the other branch has fallen and sunk.
-- That deserts can be crossed, dust devils and all. A program plays a few dozen seeds with a player's controls, and wins every star of the six crossings while deciding five times a second. It isn't perfect: toppling both branches, it brakes too late for a devil in about one wild desert in 300.
-- The page: its keys, pads, other hints, map and pause, that a held key acts once, that an address opens its desert, and that it shows and saves the run's figures. test/legible.py checks the contrast of its words in screenshots, including the warning that a save has failed.
+- That deserts can be crossed, dust devils and all. A program plays a few dozen seeds with a player's controls, and runs each of the six crossings flawlessly while deciding five times a second. It isn't perfect: toppling both branches, it brakes too late for a devil in about one wild desert in 300.
+- The page: its keys, pads, other hints, map and pause, that a held key acts once, that an address opens its desert, that it shows and saves the run's figures, and that a record from before the camps opens. test/legible.py checks the contrast of its words in screenshots, including the warning that a save has failed.
 
-Tests check that dominoes are drawn where the rules have them, and which sounds are called for. The rest of the picture was checked by eye, and nobody has listened to the sound.
+Tests check that dominoes are drawn where the rules have them, that a camp is on a phone's screen from two dominoes before its fork, that its banner is purple at every hour, that the ring has the right color and shows through rock, that a devil's track is dark, and which sounds are called for. The rest of the picture was checked by eye, and nobody has listened to the sound.
 
 ## The code
 
