@@ -23,6 +23,16 @@ There are six crossings, from dawn to night, and a wild desert for each seed fro
 
 Your best time, water, count and camps spared are kept in the browser when you arrive, and needn't come from one run. A single run that wins all four stars is **Flawless**, and the desert's record says so from then on. Stars gathered over several runs don't earn that. A record from before there were camps keeps its figures and stars, with no camps spared.
 
+Each of the six crossings can be run flawlessly. A wild desert needn't be possible to run perfectly.
+
+### Waypoints
+
+- **A waypoint is the wide domino where a fork's branches meet.** It's reached the first time that the runner stands on it, and replaces the one before. The map flags the latest. A runner who's lost just as they touch down on it hasn't reached it.
+- **After a loss, "From the waypoint" starts a new run** with everything as it was when the latest was reached, the clock too. That's the same moment however often you go back, even if it was a bad one.
+- **Nothing moves until you press a key or pad** for running, hanging back, steering or leaping. A key that's been held since before you went back has to be pressed again.
+- **Arriving wins the stars for the figures at the oasis,** and they go into the record. **It's never Flawless after going back,** since the desert then took more than one run.
+- **"Run again", "Start again", R, the menu and a reload forget the waypoint,** so it's never offered in another desert or after a fresh start.
+
 ### Camps
 
 - **Every fork has one camp,** in the path of the second domino of one branch. That domino is purple, and flies a banner. In the six crossings, and in wild deserts with an odd seed, the first fork's camp is on the branch without water. With an even seed it's on the branch with water. From there the forks alternate. Camps change nothing else about a desert, or about how it falls.
