@@ -57,6 +57,7 @@ button.primary { color: #2a1b3d; background: var(--gold); font-weight: 700 }
 .chart-camp { fill: #a445ff; stroke: white; stroke-width: 1.2; stroke-linejoin: round }
 .chart-camp.flattened { fill: #a99fb5; stroke: #a99fb5 }
 .chart-water { fill: #4cc3ff }
+.chart-waypoint { fill: var(--gold); stroke: var(--gold); stroke-width: 2; stroke-linejoin: round }
 .chart-oasis { fill: #3fd0cf; stroke: #6fb85a; stroke-width: 3 }
 .chart-runner { fill: #ff4a5f; stroke: white; stroke-width: 1.5 }
 

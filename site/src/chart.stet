@@ -1,4 +1,5 @@
-// A map of the whole course, which shows its forks and breaks and how far the runner has got.
+// A map of the whole course, which shows its forks and breaks, how far the runner has got, and
+// their latest waypoint.
 import ./game
 import ./rules/course { Course }
 import ./rules/domino { carries }
@@ -35,6 +36,13 @@ fn tent(course: Course, index: Int, is_flattened: Bool) -> Text {
   "{x - 6.0},{ground} {x},{ridge} {x + 6.0},{ground}"
 }
 
+// The corners of a flag, whose pole is tall enough to show above the runner's dot.
+fn flag(course: Course, index: Int) -> Text {
+  domino = course.dominoes[index]
+  x = across(course, domino.x).round()
+  "{x},{down(domino.y).round()} {x},-18 {x + 13.0},-13 {x},-8"
+}
+
 pub view Chart() {
   live path = links(game.desert.course)
   live feet = game.run.ending?.place else game.run.feet()
@@ -42,6 +50,7 @@ pub view Chart() {
   live percent = (100.0 * @x / chart_width).to_int_clamped()
   live water = game.run.water
   live flattened = game.run.flattened
+  live waypoint = game.journey.waypoint?.runner.index
 
   <svg class="chart" viewBox="-8 -19 422 38" role="img" aria-label="Map, {@percent}% of the way">
     <path d={@path}/>
@@ -62,6 +71,9 @@ pub view Chart() {
           r="3.5"
         />
       }
+    }
+    if @waypoint is some(index) {
+      <polygon class="chart-waypoint" points={flag(game.desert.course, index)}/>
     }
     <circle class="chart-oasis" cx={chart_width + 5.0} cy="0" r="6"/>
     <circle class="chart-runner" cx={@x} cy={down(@feet.y).round_to(1)} r="5"/>

@@ -20,3 +20,8 @@ test "a tent is on its branch's side of the map, and lies flat once it's flatten
   expect tent(course, 2, false) == "191,18 197,9 203,18"
   expect tent(course, 2, true) == "191,18 197,16 203,18"
 }
+
+test "the flag stands on its domino" {
+  course = Course([Rank { main: Slab { y: -1200 } }, Rank {}])
+  expect flag(course, 1) == "200,2 200,-18 213,-13 200,-8"
+}

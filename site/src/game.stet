@@ -7,7 +7,7 @@ import ./picture/camera { Vector, followed, running_lead }
 import ./records
 import ./rules/desert { Desert }
 import ./rules/guide
-import ./rules/run { Run }
+import ./rules/journey { Journey }
 import ./rules/score { Goals, Score }
 import ./rules/weight { ticks_per_second }
 import ./sound
@@ -25,7 +25,8 @@ pub var level = linked_level() else Level.crossing(:ember_mile)
 pub live desert = Desert(@level.recipe())
 pub live goals = Goals(@desert.course)
 
-pub var run = Run(@desert)
+pub var journey = Journey(@desert)
+pub live run = @journey.run
 pub var input = Input()
 pub live is_over = @run.ending is some(ending) and @run.tick - ending.tick >= ending_ticks
 
@@ -55,7 +56,7 @@ pub fn show_menu() {
 }
 
 fn stand_dominoes_up() {
-  @run = Run(@desert)
+  @journey = Journey(@desert)
   @input = Input()
   @focus = Vector {}
 }
@@ -115,7 +116,7 @@ fn follow_runner() {
 }
 
 fn demonstrate() {
-  @run.advance(guide.controls(@run, :topple_both))
+  @journey.advance(guide.controls(@run, :topple_both))
   if @run.ending is some(ending) and @run.tick > ending.tick + 3 * ending_ticks {
     stand_dominoes_up()
   }
@@ -123,7 +124,7 @@ fn demonstrate() {
 
 fn play() {
   before = Tally(@run)
-  @run.advance(@input.take_controls())
+  @journey.advance(@input.take_controls())
   for heard in cues(before, @run) { sound.play(heard) }
 
   if @run.ending?.tick == @run.tick and Score.of(@run) is some(earned) {

@@ -55,7 +55,7 @@ pub fn Desert.new(recipe: Recipe) -> Desert {
 // Each devil sweeps the trunk a little way past where two branches meet.
 fn Desert.release_devils(edit self, edit rng: Rng) {
   for index, meeting in @course.dominoes {
-    if meeting.behind.size < 2 { continue }
+    if not meeting.is_meeting() { continue }
     swept = @course.dominoes[index + rng.between(4, 6)]
     @devils.push(Devil { x: swept.x, y: swept.y, head_start: rng.below(sweep_ticks) })
   }

@@ -37,6 +37,9 @@ pub data Domino {
   has_camp: Bool = false,
 }
 
+// Whether a fork's two branches meet here.
+pub fn Domino.is_meeting(self) -> Bool { @behind.size > 1 }
+
 // The open space between two standing dominoes.
 pub fn gap(from: Domino, to: Domino) -> Int { to.x - thickness - from.x }
 
