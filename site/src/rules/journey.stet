@@ -1,4 +1,5 @@
-// A way across one desert, from a fresh start, and the latest waypoint that was reached on it.
+// A way across one desert from a fresh start, which takes another run each time that the player
+// goes back to a waypoint.
 import ./desert { Desert }
 import ./run { Run }
 import ./runner { Controls }
@@ -7,6 +8,8 @@ pub type Journey {
   pub readonly run: Run,
   // This is the whole run, as it was when the latest waypoint was reached.
   pub readonly waypoint: Run? = none,
+  // After going back, the run keeps still until the player is ready.
+  pub readonly is_waiting: Bool = false,
 }
   // A waypoint is never from another desert.
   claim if @waypoint is some(kept) {
@@ -22,7 +25,7 @@ spec fn is_on_waypoint(run: Run) -> Bool {
 }
 
 pub fn Journey.new(desert: Desert) -> Journey {
-  claim result.waypoint is none and identical(result.run, Run(desert))
+  claim result.waypoint is none and identical(result.run, Run(desert)) and not result.is_waiting
 
   Journey { run: Run(desert) }
 }
@@ -36,6 +39,9 @@ pub fn Journey.advance(edit self, controls: Controls) {
     identical(@waypoint, old @waypoint)
   }
 
+  claim if old @is_waiting { identical(self, old self) }
+
+  if @is_waiting { return }
   @run.advance(controls)
   if @is_at_new_waypoint() { @waypoint = @run }
 }
@@ -46,4 +52,30 @@ fn Journey.is_at_new_waypoint(self) -> Bool {
     and @run.runner.flight is none
     and @run.wave.course.dominoes[index].is_meeting()
     and index > (@waypoint?.runner.index else 0)
+}
+
+pub fn Journey.can_go_back(self) -> Bool {
+  claim result
+    == (@waypoint is not none
+      and @run.ending?.fate is some(:overbalanced | :swallowed | :blown_away))
+
+  @waypoint is not none and @run.ending is some(ending) and ending.fate != :arrived
+}
+
+pub fn Journey.go_back(edit self) {
+  require @can_go_back()
+
+  // The new run owes nothing to what happened after the waypoint, and the waypoint is there still.
+  claim old @waypoint is some(kept) and identical(@run, kept.picked_up())
+  claim identical(@waypoint, old @waypoint) and @is_waiting
+
+  kept = @waypoint else panic("there's no waypoint")
+  @run = kept.picked_up()
+  @is_waiting = true
+}
+
+pub fn Journey.go_on(edit self) {
+  claim identical(self, Journey { ..old self, is_waiting: false })
+
+  @is_waiting = false
 }

@@ -33,6 +33,8 @@ pub type Run {
   // These are the dominoes whose camps count as flattened. It's a set, so none can count twice.
   pub readonly flattened: Set<Int> = Set(),
   pub readonly ending: Ending? = none,
+  // Such a run begins with figures that an earlier run earned.
+  pub readonly is_from_waypoint: Bool = false,
 }
   claim @race_ticks >= 0
   claim every index in @water {
@@ -63,8 +65,16 @@ spec fn will_land_clear(wave: Wave, runner: Runner) -> Bool {
 pub fn Run.new(desert: Desert) -> Run {
   claim result.toppled() == 0 and result.water.size == 0 and result.race_ticks == 0
   claim result.ending is none and result.flattened.size == 0
+  claim not result.is_from_waypoint
 
   Run { wave: Wave(desert.course), devils: desert.devils }
+}
+
+// A new run, which begins with everything as it is in this one.
+pub fn Run.picked_up(self) -> Run {
+  claim identical(result, Run { ..self, is_from_waypoint: true })
+
+  Run { ..self, is_from_waypoint: true }
 }
 
 pub fn Run.advance(edit self, controls: Controls) {
@@ -163,6 +173,10 @@ pub fn Run.advance(edit self, controls: Controls) {
       and identical(@water, old @water)
       and identical(@flattened, old @flattened)
   }
+
+  // A run stays in its desert, and never loses track of where it began.
+  claim identical(@wave.course, old @wave.course) and identical(@devils, old @devils)
+  claim @is_from_waypoint == old @is_from_waypoint
 
   @tick += 1
   if @ending is not none {

@@ -31,11 +31,13 @@ pub fn Score.of(run: Run) -> Score? {
       and 12 * score.tenths <= run.race_ticks < 12 * (score.tenths + 1)
   }
 
-  // A run is flawless just when it flattened no camp, collected all the water and made par.
+  // A run is flawless just when it began at the start, flattened no camp, collected all the water
+  // and made par.
   spec course = run.wave.course
   claim if result is some(score) {
     score.is_flawless
-      == (run.flattened.size == 0
+      == (not run.is_from_waypoint
+        and run.flattened.size == 0
         and run.water.size >= course.dominoes.count(domino => domino.has_water)
         and score.tenths <= 10 * Goals(course).par_seconds)
   }
@@ -48,7 +50,8 @@ pub fn Score.of(run: Run) -> Score? {
     camps: run.camps_spared(),
   }
 
-  Score { ..score, is_flawless: Goals(run.wave.course).stars(score) == most_stars }
+  has_every_star = Goals(run.wave.course).stars(score) == most_stars
+  Score { ..score, is_flawless: has_every_star and not run.is_from_waypoint }
 }
 
 pub fn tenths(ticks: Int) -> Int { ticks * 10 / ticks_per_second }
