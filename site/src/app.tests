@@ -27,6 +27,7 @@ test "a runner who stands still is swallowed" {
   hold(tab, "right", 200ms)
   wait(8s)
   expect tab.is_visible("Swallowed by the sand")
+  expect tab.texts(css("dialog button")) == ["Run again", "Menu"]
 
   // The wave rolls on behind the result, but the count has stopped.
   count = figures(tab)[0]

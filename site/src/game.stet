@@ -3,7 +3,7 @@ import router
 import ./cue { Tally, cues }
 import ./input { Control, Input }
 import ./level { Level, Seed }
-import ./picture/camera { Vector, followed, running_lead }
+import ./picture/camera { Vector, followed, running_lead, settled }
 import ./records
 import ./rules/desert { Desert }
 import ./rules/guide
@@ -63,6 +63,12 @@ fn stand_dominoes_up() {
 
 pub fn restart() { start(@level) }
 
+pub fn go_back() {
+  @journey.go_back()
+  @input = Input()
+  @focus = settled(@run.feet(), running_lead)
+}
+
 pub fn pause() {
   if @screen == :playing and @run.ending is none { @screen = :paused }
 
@@ -82,6 +88,7 @@ task pause_when_away {
 pub fn press(source: Str, control: Control) {
   sound.wake()
   @input.press(source, control)
+  @journey.go_on()
 }
 
 pub fn release(source: Str) { @input.release(source) }

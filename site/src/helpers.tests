@@ -68,7 +68,7 @@ pub fn Twin.new(crossing: Crossing) -> Twin {
 }
 
 // Holds the keys for a fifth of a second.
-pub fn play_a_beat(tab: BrowserTab, edit twin: Twin, controls: Controls) {
+pub fn hold_for_a_beat(tab: BrowserTab, controls: Controls) {
   keys = [
     ("right", controls.pace == :forward),
     ("left", controls.pace == :back),
@@ -79,6 +79,10 @@ pub fn play_a_beat(tab: BrowserTab, edit twin: Twin, controls: Controls) {
   if controls.leap { tab.press("space") }
   wait(200ms)
   for (key, _) in keys { tab.key_up(key) }
+}
+
+pub fn play_a_beat(tab: BrowserTab, edit twin: Twin, controls: Controls) {
+  hold_for_a_beat(tab, controls)
   for tick in 0..24 {
     twin.run.advance(Controls { ..controls, leap: controls.leap and tick == 0 })
     twin.focus = followed(twin.focus, twin.run.feet(), running_lead)

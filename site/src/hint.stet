@@ -8,6 +8,7 @@ import ./rules/wave { last_steering_tilt }
 
 pub table Hint | words: Str                                        | is_urgent: Bool {
   begin        | "Hold → to tip the first domino, and run with the wave." | false
+  go_on        | "Hold → to go on."                                | false
   revive       | "Hold → to start a new wave from here."           | false
   far_camp     | "Camp on the far branch! Hold ↓ to steer clear."  | false
   near_camp    | "Camp on the near branch! Hold ↑ to steer clear." | false

@@ -2,7 +2,7 @@
 import icons { Icon }
 import ./chart { Chart }
 import ./game
-import ./hint { hint_for }
+import ./hint { Hint, hint_for }
 import ./input { Control }
 import ./rules/score { tenths }
 import ./sound
@@ -14,7 +14,7 @@ pub view Hud() {
   live water = game.run.water.size
   live camps = game.run.camps_spared()
   live toppled = game.run.toppled()
-  live advice = hint_for(game.run)
+  live advice = if game.journey.is_waiting { some(Hint.go_on) } else { hint_for(game.run) }
 
   <header class="hud">
     <h1>{game.level.title()}</h1>

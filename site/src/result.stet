@@ -54,6 +54,9 @@ pub view Result(fate: Fate) {
       if fate == :arrived and game.level.next() is some(next) {
         <button class="primary" autofocus on.click={game.start(next)}>"Next crossing"</button>
         <button on.click={game.restart()}>"Run again"</button>
+      } else if game.journey.can_go_back() {
+        <button class="primary" autofocus on.click={game.go_back()}>"From the waypoint"</button>
+        <button on.click={game.restart()}>"Run again"</button>
       } else {
         <button class="primary" autofocus on.click={game.restart()}>"Run again"</button>
       }

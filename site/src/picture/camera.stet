@@ -16,9 +16,14 @@ pub fn Vector.on_ground(self) -> Vector { Vector { ..self, z: 0.0 } }
 
 pub const running_lead = 2.0
 
-// A tick's move of the camera, toward a point that's `lead` meters ahead of the runner's feet.
+// The camera comes to rest on a point that's `lead` meters ahead of the runner's feet.
+pub fn settled(feet: Point, lead: F64) -> Vector {
+  Vector { x: meters(feet.x) + lead, y: meters(feet.y) * 0.6 }
+}
+
+// A tick's move of the camera toward that point.
 pub fn followed(focus: Vector, feet: Point, lead: F64) -> Vector {
-  focus + (Vector { x: meters(feet.x) + lead, y: meters(feet.y) * 0.6 } - focus) * 0.02
+  focus + (settled(feet, lead) - focus) * 0.02
 }
 
 // A place on the screen, with how many pixels a meter covers there.

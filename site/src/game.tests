@@ -1,0 +1,127 @@
+// Going back to a waypoint, on the page. A `twin` keeps in step with it, to tell what to press.
+import test_tabs { BrowserTab, TestColor, becomes_true, css, role, wait }
+import ./helpers { camps, card, figures, hold, hold_for_a_beat, human_controls, start_crossing }
+import ./hud { seconds_text }
+import ./level { Crossing }
+import ./rules/run { Run }
+import ./rules/runner { Controls }
+import ./rules/score { tenths }
+
+with test_tabs
+
+fn twin_of(crossing: Crossing) -> Journey { Journey(Desert(Level.crossing(crossing).recipe())) }
+
+// Plays until the next waypoint has been reached, or the run ends.
+fn run_on(tab: BrowserTab, edit twin: Journey, decide: fn(Run) -> Controls) {
+  latest = twin.waypoint?.tick
+  while twin.waypoint?.tick == latest and twin.run.ending is none {
+    controls = decide(twin.run)
+    hold_for_a_beat(tab, controls)
+    if controls != Controls {} { twin.go_on() }
+    for tick in 0..24 {
+      twin.advance(Controls { ..controls, leap: controls.leap and tick == 0 })
+    }
+  }
+}
+
+fn sparing(run: Run) -> Controls { human_controls(run, :spare_camps) }
+
+fn unsteered(run: Run) -> Controls { Controls { ..human_controls(run, :topple_both), steer: 0 } }
+
+fn let_go(tab: BrowserTab, edit twin: Journey) {
+  twin.go_on()
+  while twin.run.ending is none { twin.advance(Controls {}) }
+  expect becomes_true(10s, () => tab.is_visible("Swallowed by the sand"))
+}
+
+fn buttons(tab: BrowserTab) -> List<Text> { tab.texts(css("dialog button")) }
+
+fn flags(tab: BrowserTab) -> Int { tab.count(css(".chart-waypoint")) }
+
+// The figures, the hint, and what's on the map.
+fn readings(tab: BrowserTab) -> List<Text> {
+  (drops, flattened) = (tab.count(css(".chart-water")), tab.count(css(".chart-camp.flattened")))
+  figures(tab)
+    + [camps(tab), "{drops} drops, {flattened} flattened, {flags(tab)} flag"]
+    + tab.texts(css(".hints p"))
+}
+
+fn picture(tab: BrowserTab) -> List<TestColor> {
+  List.filled_by(
+    48,
+    at => tab.color_at(css("canvas"), 200.0 + 38.0 * F64(at % 12), 130.0 + 45.0 * F64(at / 12)),
+  )
+}
+
+test "going back puts everything as it was at the waypoint, and it waits there for a key" {
+  set_time_limit(600s)
+  tab = start_crossing("Broken Road")
+  var twin = twin_of(:broken_road)
+  expect flags(tab) == 0
+  run_on(tab, edit twin, sparing)
+  expect flags(tab) == 1 and figures(tab)[1] == "2 of 5" and camps(tab) == "Camps 2 of 2"
+  reached = copy twin.waypoint else panic("there's no waypoint")
+  at_waypoint = [
+    "{reached.toppled()}",
+    "2 of 5",
+    seconds_text(tenths(reached.race_ticks)),
+    "Camps 2 of 2",
+    "3 drops, 0 flattened, 1 flag",
+    "Hold → to go on.",
+  ]
+
+  let_go(tab, edit twin)
+  expect buttons(tab) == ["From the waypoint", "Run again", "Menu"]
+  expect tab.is_focused("From the waypoint")
+  tab.press("enter")
+  twin.go_back()
+  wait(100ms)
+  first_picture = picture(tab)
+  expect readings(tab) == at_waypoint
+  wait(10s)
+  tab.press("p")
+  expect tab.is_visible(role(:dialog, "Paused"))
+  tab.click("Resume")
+  wait(1s)
+  expect readings(tab) == at_waypoint and picture(tab) == first_picture
+
+  // This collects two more drops and flattens a camp, and then doesn't leap at the break.
+  run_on(tab, edit twin, run => Controls { ..unsteered(run), leap: false })
+  wait(2s)
+  expect tab.is_visible("Swallowed by the sand") and figures(tab)[1] == "4 of 5"
+  expect readings(tab)[3..] == ["Camps 1 of 2", "1 drops, 1 flattened, 1 flag"]
+  expect picture(tab) != first_picture
+  tab.press("space")
+  wait(1s)
+  expect readings(tab) == at_waypoint and picture(tab) == first_picture
+  expect tab.stored(:local, "records") is none
+}
+
+// Returns a tab that shows the result.
+fn lose_after_a_waypoint() -> BrowserTab {
+  tab = start_crossing()
+  var twin = twin_of(:first_light)
+  run_on(tab, edit twin, sparing)
+  let_go(tab, edit twin)
+  tab
+}
+
+test "any key or pad for playing sets the run going, but not one that was already held" {
+  set_time_limit(600s)
+  tab = lose_after_a_waypoint()
+  for control in ["left", "up", "down", "space", "Run"] {
+    tab.key_down("d")
+    tab.click("From the waypoint")
+    waiting = readings(tab)
+    tab.key_repeat("d")
+    tab.press("m")
+    wait(300ms)
+    tab.key_up("d")
+    expect readings(tab) == waiting and tab.is_visible("Hold → to go on.")
+
+    if control == "Run" { tab.click(control) } else { tab.press(control) }
+    wait(300ms)
+    expect figures(tab)[2] != waiting[2] and not tab.is_visible("Hold → to go on.")
+    expect becomes_true(10s, () => tab.is_visible("From the waypoint"))
+  }
+}
