@@ -1,6 +1,8 @@
 // Going back to a waypoint, on the page. A `twin` keeps in step with it, to tell what to press.
 import test_tabs { BrowserTab, TestColor, becomes_true, css, role, wait }
-import ./helpers { camps, card, figures, hold, hold_for_a_beat, human_controls, start_crossing }
+import ./helpers {
+  camps, card, figures, hold, hold_for_a_beat, human_controls, run_with_rests, start_crossing,
+}
 import ./hud { seconds_text }
 import ./level { Crossing }
 import ./rules/run { Run }
@@ -53,6 +55,15 @@ fn picture(tab: BrowserTab) -> List<TestColor> {
   )
 }
 
+fn expect_a_fresh_start(tab: BrowserTab) {
+  expect figures(tab)[0] == "0" and figures(tab)[2] == "0.0 s" and flags(tab) == 0
+  expect tab.is_visible(role(:img, "Map, 0% of the way"))
+  expect tab.is_visible("Hold → to tip the first domino, and run with the wave.")
+  hold(tab, "right", 200ms)
+  expect becomes_true(10s, () => tab.is_visible("Swallowed by the sand"))
+  expect buttons(tab) == ["Run again", "Menu"]
+}
+
 test "going back puts everything as it was at the waypoint, and it waits there for a key" {
   set_time_limit(600s)
   tab = start_crossing("Broken Road")
@@ -95,6 +106,9 @@ test "going back puts everything as it was at the waypoint, and it waits there f
   wait(1s)
   expect readings(tab) == at_waypoint and picture(tab) == first_picture
   expect tab.stored(:local, "records") is none
+
+  tab.press("r")
+  expect_a_fresh_start(tab)
 }
 
 // Returns a tab that shows the result.
@@ -124,4 +138,94 @@ test "any key or pad for playing sets the run going, but not one that was alread
     expect figures(tab)[2] != waiting[2] and not tab.is_visible("Hold → to go on.")
     expect becomes_true(10s, () => tab.is_visible("From the waypoint"))
   }
+}
+
+test "every way of starting afresh forgets the waypoint" {
+  set_time_limit(600s)
+  tab = lose_after_a_waypoint()
+  expect flags(tab) == 1
+
+  // The result's three buttons fit on a phone, whichever way up it is.
+  for (width, height) in [(568, 320), (340, 640)] {
+    tab.resize(width, height)
+    dialog = tab.bounding_box(css("dialog"))
+    expect tab.bounding_boxes(css("dialog button"))
+      .all(button => button.y + button.height <= dialog.y + dialog.height)
+  }
+
+  tab.resize(660, 400)
+  clicks: List<Text> = each(
+    ["Run again"],
+    ["From the waypoint", "Pause", "Start again"],
+    ["Menu", "First Light"],
+    ["From the waypoint", "Pause", "Menu", "Moon Run"],
+    [],
+  )
+  for label in clicks { tab.click(label) }
+  if clicks.is_empty() {
+    tab.reload()
+    tab.click("First Light")
+  }
+
+  expect_a_fresh_start(tab)
+}
+
+test "a devil is where it was, however long the player waits at the waypoint" {
+  set_time_limit(600s)
+  tab = start_crossing("Devil’s Noon")
+  var twin = twin_of(:devils_noon), times = List<Text>()
+  run_on(tab, edit twin, sparing)
+  let_go(tab, edit twin)
+  for delay in [0s, 5s] {
+    tab.click("From the waypoint")
+    wait(delay)
+    hold(tab, "left", 2800ms)
+    run_with_rests(tab)
+    expect tab.is_visible("Blown away")
+    times.push(figures(tab)[2])
+  }
+
+  expect times[0] == times[1]
+}
+
+test "arriving after going back wins the stars for the figures at the oasis, and saves them" {
+  set_time_limit(600s)
+  tab = start_crossing("Broken Road")
+  var twin = twin_of(:broken_road)
+  run_on(tab, edit twin, unsteered)
+  first_flag = tab.attribute(css(".chart-waypoint"), "points")
+  let_go(tab, edit twin)
+  tab.click("From the waypoint")
+  twin.go_back()
+  run_on(tab, edit twin, unsteered)
+  expect flags(tab) == 1 and tab.attribute(css(".chart-waypoint"), "points") != first_flag
+  run_on(tab, edit twin, unsteered)
+  wait(2s)
+
+  time = seconds_text(tenths(twin.run.race_ticks))
+  expect tab.texts(css(".goals li"))
+    == ["Arrived", "5 of 5 water", "{time}, par 41", "0 of 2 camps spared"]
+  expect tab.count(role(:img, "Won")) == 3
+  expect buttons(tab) == ["Next crossing", "Run again", "Menu"]
+  tab.click("Menu")
+  expect card(tab, "Broken Road") == "3 of 4 stars" and tab.is_visible("Best {time}")
+}
+
+test "four stars aren't Flawless after going back, and are again after a fresh start" {
+  set_time_limit(600s)
+  tab = start_crossing()
+  var twin = twin_of(:first_light)
+  run_on(tab, edit twin, sparing)
+  let_go(tab, edit twin)
+  tab.click("From the waypoint")
+  twin.go_back()
+  run_on(tab, edit twin, sparing)
+  wait(2s)
+  expect tab.count(role(:img, "Won")) == 4 and not tab.has_text(css("dialog"), "Flawless")
+
+  tab.click("Run again")
+  twin = twin_of(:first_light)
+  while twin.run.ending is none { run_on(tab, edit twin, sparing) }
+  wait(2s)
+  expect tab.texts(css(".flawless")) == ["Flawless"]
 }
