@@ -101,6 +101,28 @@ test "the ring shows through rock, and a devil's track is dark on the sand" {
   expect reds[0] < reds[1] - 60
 }
 
+test "at night a devil's track is dark in the middle, and has pale sand on both sides" {
+  set_time_limit(300s)
+  tab = start_crossing("Moon Run")
+  var twin = Twin(:moon_run)
+  devil = copy twin.run.devils[0]
+  while twin.run.feet().x < devil.x - 20_000 {
+    play_a_beat(tab, edit twin, human_controls(twin.run, :topple_both))
+  }
+
+  // These go from 3.5 m before the track's middle to 6 m past it, where the sand is plain.
+  camera = Camera(twin.focus, 660.0, 400.0)
+  blues = List.filled_by(20, step => {
+    x = meters(devil.x) - 3.5 + 0.5 * F64(step)
+    pixel = camera.project(Vector { x, y: meters(devil.y) - 10.0 })
+    tab.color_at(css("canvas"), pixel.x, pixel.y).b
+  })
+
+  expect blues[6..9].any(blue => blue < blues[19] - 50)
+  expect blues[..5].any(blue => blue > blues[19] + 50)
+  expect blues[10..15].any(blue => blue > blues[19] + 50)
+}
+
 test "the desert behind the menu keeps still for someone who asks for less motion" {
   is_reduced = each(true, false)
   tab = open_blank_tab()

@@ -1,7 +1,7 @@
 // Sand in the air: the dust devils, and what a sinking domino throws up.
 import browser
 import math { tau }
-import ../rules/devil { Devil, radius, sweep_width }
+import ../rules/devil { Devil }
 import ./brush { Brush, noise }
 import ./camera { Vector, meters }
 import ./light { rgb }
@@ -11,33 +11,6 @@ const devil_height = 14.0
 
 pub fn devil_foot(devil: Devil, tick: Int) -> Vector {
   Vector { x: meters(devil.x), y: meters(devil.y_at(tick)) }
-}
-
-// The track that a devil has worn shows just where it will cross the row.
-pub fn draw_track(brush: Brush, devil: Devil) {
-  middle = Vector { x: meters(devil.x), y: meters(devil.y) }
-  if not brush.camera.sees(middle, 15.0) { return }
-  outline = List.filled_by(24, step => {
-    angle = tau * (F64(step) + 0.5) / 24.0
-    middle
-      + Vector { x: angle.cos(), y: angle.sin() } * meters(radius)
-      + Vector { y: meters(sweep_width).copysign(angle.sin()) }
-  })
-
-  // It's dark, with a pale edge and pale swirls, so that it can't be taken for a shadow.
-  edge = brush.projected(outline + [outline[0]])
-  swirls = List.filled_by(177, step => {
-    angle = tau * F64(step) / 16.0
-    middle + Vector {
-      x: 1.1 * angle.sin(),
-      y: meters(sweep_width) * (F64(step) / 88.0 - 1.0) + 0.9 * angle.cos(),
-    }
-  })
-
-  scale = brush.camera.project(middle).scale
-  brush.fill(edge, brush.hazy(rgb(0x3a1c24), middle).css(alpha: 0.7))
-  brush.stroke([brush.projected(swirls)], 0.1 * scale, rgb(brush.hour.glow).css(alpha: 0.6))
-  brush.stroke([edge], 0.28 * scale, brush.hazy(rgb(0xffe066), middle).css())
 }
 
 pub fn draw_devil(brush: Brush, foot: Vector) {

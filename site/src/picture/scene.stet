@@ -18,6 +18,7 @@ import ./sky
 import ./solid { Face }
 import ./stones
 import ./tiles { Tile }
+import ./track
 
 type Shape = tile(Tile) | stone(faces: List<Face>, color: Int) | tents(Camp) | campers(Camp) | devil
 
@@ -33,7 +34,7 @@ pub fn draw(brush: Brush, desert: Desert, run: Run) {
 
   props = props_in_view(brush, desert, run)
   draw_shadows(brush, props)
-  for devil in desert.devils { dust.draw_track(brush, devil) }
+  for devil in desert.devils { track.draw(brush, devil) }
   for prop in props { draw_prop(brush, run, prop) }
 
   // No rock or devil hides a banner, and no banner hides the water.
