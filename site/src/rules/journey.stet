@@ -21,7 +21,8 @@ pub type Journey {
 spec fn is_on_waypoint(run: Run) -> Bool {
   run.ending is none
     and run.runner.flight is none
-    and run.wave.course.dominoes[run.runner.index].behind.size >= 2
+    and run.wave.course.dominoes.get(run.runner.index) is some(domino)
+    and domino.behind.size >= 2
 }
 
 pub fn Journey.new(desert: Desert) -> Journey {
@@ -32,14 +33,17 @@ pub fn Journey.new(desert: Desert) -> Journey {
 
 pub fn Journey.advance(edit self, controls: Controls) {
   // The waypoint changes just when the runner first stands where the branches of a later fork meet.
-  claim if is_on_waypoint(@run)
+  claim if not @is_waiting
+      and is_on_waypoint(@run)
       and (if old @waypoint is some(kept) { kept.runner.index < @run.runner.index }) {
     identical(@waypoint, some(@run))
   } else {
     identical(@waypoint, old @waypoint)
   }
 
-  claim if old @is_waiting { identical(self, old self) }
+  // A wait stops everything, and nothing else does.
+  claim if old @is_waiting { identical(self, old self) } else { @run.tick == old @run.tick + 1 }
+  claim @is_waiting == old @is_waiting and @run.is_from_waypoint == old @run.is_from_waypoint
 
   if @is_waiting { return }
   @run.advance(controls)
@@ -51,7 +55,7 @@ fn Journey.is_at_new_waypoint(self) -> Bool {
   @run.ending is none
     and @run.runner.flight is none
     and @run.wave.course.dominoes[index].is_meeting()
-    and index > (@waypoint?.runner.index else 0)
+    and not (@waypoint is some(kept) and kept.runner.index >= index)
 }
 
 pub fn Journey.can_go_back(self) -> Bool {

@@ -174,9 +174,9 @@ pub fn Run.advance(edit self, controls: Controls) {
       and identical(@flattened, old @flattened)
   }
 
-  // A run stays in its desert, and never loses track of where it began.
+  // A run moves on by one tick, in the same desert, and never loses track of where it began.
   claim identical(@wave.course, old @wave.course) and identical(@devils, old @devils)
-  claim @is_from_waypoint == old @is_from_waypoint
+  claim @is_from_waypoint == old @is_from_waypoint and @tick == old @tick + 1
 
   @tick += 1
   if @ending is not none {
