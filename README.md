@@ -7,6 +7,10 @@ A game in a web page, drawn on a 2D canvas. You run along the tops of giant domi
     stet test           # runs the tests, of which the page's need Chromium, and with --scripts Python
     stet release        # writes the site to site/dist
 
+## An open question
+
+Should four stars be Flawless after going back to a waypoint? For now they aren't. Flawless has to be earned by one run, going back starts a new one, and a record that has Flawless never loses it. To allow it, take `is_from_waypoint` out of `Score.of`.
+
 ## How to play
 
 | Key | What it does |
@@ -48,7 +52,7 @@ Each of the six crossings can be run flawlessly. A wild desert needn't be possib
 
 ## The rules it keeps
 
-These are proved for every course and every input, of calls that return.
+These are proved for every course and every input, of calls that return. Going back to a waypoint starts a new run, so what's said of a run, such as that no domino rises, holds for each one.
 
 - **A domino starts falling only when a neighbor touches it or the runner tips it.** It always does then, wherever the runner is, and it never rises again. That neighbor was already falling. Running on a domino always tips it, and the runner can't tip one from the air, or while hanging back.
 - **Each domino is counted once.** The count is the size of the set of those that have started to fall, and one that isn't in the set hasn't moved. A run's count is that size until the run ends, and its score has the count at the ending. It's never more than the course has.
@@ -62,7 +66,9 @@ These are proved for every course and every input, of calls that return.
 - **Running puts your weight forward and hanging back puts it behind.** In the formula for a fall's speed, weight in front always adds speed and weight behind always takes some away, down to a creep.
 - **A run is scored for what happened in it.** Water is collected just when the runner stands on its domino, and that leans 24 degrees or less. The clock counts each tick from the first fall. Only a runner who rides the last domino arrives, and only one on foot is swallowed.
 - **A camp counts as flattened exactly when its domino has started to fall by the run's ending,** on the ending's own tick too. The flattened ones are a set, so each counts once, and the camps spared are the rest of the course's.
-- **A run is Flawless exactly when it arrives within par, with all the water and no camp flattened.** Adding a score to a record leaves that Flawless just if one of the two was. That the page saves the run's own score is only tested.
+- **Going back gives the same moment every time.** The waypoint is the whole run as it was when the runner stood on that meeting of branches, and changes only when they stand on a later one. Going back changes nothing in it but to mark the run as picked up, and then nothing moves until it's told to go on. That a key or pad tells it to, and that the picture keeps still, is only tested.
+- **A waypoint is always from the run's own desert, and a fresh start has none.** Going back is possible exactly when a run is lost after reaching one. That each button and key for starting again makes a fresh start, and that the result offers to go back, is only tested.
+- **A run is Flawless exactly when it isn't from a waypoint, and arrives within par, with all the water and no camp flattened.** Adding a score to a record leaves that Flawless just if one of the two was. That the page saves the run's own score is only tested.
 - **A result doesn't change once the run has ended.** Merging it into a record keeps the best of each figure, never loses a star or Flawless, and leaves every other level's record alone. No two levels share a record, and nothing saves one but `play` in game.stet, which moves the player's run on.
 - **Every wild desert has the same recipe,** with the seed that it's named for. A recipe asks for the first camp by the water just for an even wild seed.
 
@@ -81,17 +87,17 @@ A leap is measured between points that footing.stet works out, and it's only tes
 - That a domino doesn't pass through the one it leans on, until they sink, and that none is drawn inside one that's standing, however a fork is steered.
 - That fallen dominoes sink, that only the domino under the runner feels their weight, and that it changes the wave's pace by enough to matter.
 - That a seed gives the desert that it always has. The six crossings and 500 or so wild deserts are compared with fixed fingerprints, and one run of each crossing with a fixed time.
-- That a desert's rows vary, fork around rocks and meet again, and that each of its forks is on the route.
+- That a desert's rows vary, fork around rocks and meet again at a wide domino, and that each of its forks is on the route.
 - That each fork has one camp, where the rules above put it, that flattening one doesn't end a run, and that the fork's hint names the key that spares it.
 - That steering a fork topples the branch you chose, and that a stalled wave can be escaped by a leap. You can still be too late, if the other branch has fallen and sunk.
 - That deserts can be crossed, dust devils and all. A program plays a few dozen seeds with a player's controls, and runs each of the six crossings flawlessly while deciding five times a second. It isn't perfect: toppling both branches, it brakes too late for a devil in about one wild desert in 300.
 - The page: its keys, pads, other hints, map and pause, that a held key acts once, that an address opens its desert, that it shows and saves the run's figures, and that a record from before the camps opens. test/legible.py checks the contrast of its words in screenshots, including the warning that a save has failed.
 
-Tests check that dominoes are drawn where the rules have them, that a camp is on a phone's screen from two dominoes before its fork, that its banner is purple at every hour, that the ring has the right color and shows through rock, that a devil's track is dark, and which sounds are called for. The rest of the picture was checked by eye, and nobody has listened to the sound.
+Tests check that dominoes are drawn where the rules have them, that a camp is on a phone's screen from two dominoes before its fork, that its banner is purple at every hour, that the ring has the right color and shows through rock, that a devil's track is dark, with pale sides that show at night, and which sounds are called for. The rest of the picture was checked by eye, and nobody has listened to the sound.
 
 ## The code
 
-- site/src/rules/ is the game without the page, in whole millimeters and 120 ticks a second. Read it in this order: domino, course, contact, weight, wave, footing, runner, run. outline.tests has the real geometry that the tests go by.
+- site/src/rules/ is the game without the page, in whole millimeters and 120 ticks a second. Read it in this order: domino, course, contact, weight, wave, footing, runner, run, journey. outline.tests has the real geometry that the tests go by.
 - site/src/picture/ draws a run, starting from scene.stet.
 - site/src/game.stet has the state and the loop, and the views are beside it.
 
