@@ -52,35 +52,48 @@ Each of the six crossings can be run flawlessly. A wild desert needn't be possib
 
 ## The rules it keeps
 
-These are proved for every course and every input, of calls that return. Going back to a waypoint starts a new run, so what's said of a run, such as that no domino rises, holds for each one.
+These are proved for every course and however you play, except where they say "only tested". They're about the game's rules and not its page: that your keys reach the run, and that the page shows and saves what the rules say, is only tested. They don't rule out a crash. Going back to a waypoint starts a new run, and they hold for each run. A tick is 1/120 of a second.
 
-- **A domino starts falling only when a neighbor touches it or the runner tips it.** It always does then, wherever the runner is, and it never rises again. That neighbor was already falling. Running on a domino always tips it, and the runner can't tip one from the air, or while hanging back.
-- **Each domino is counted once.** The count is the size of the set of those that have started to fall, and one that isn't in the set hasn't moved. A run's count is that size until the run ends, and its score has the count at the ending. It's never more than the course has.
-- **At a fork, contact decides which branches fall.** That's the first rule, which makes no exception for forks. A domino never touches one that's further off than its own height, or that it has been steered clear of.
-- **A fork on the route topples at least one branch,** after any steering, partial or reversed. No other kind of domino can be steered.
-- **Each course has a route from end to end whose gaps are all short enough to carry the wave.** However a falling domino is ridden, it turns on every tick until it leans 64 degrees or a neighbor ahead has toppled. By 45 degrees, each neighbor that's in its way across such a gap has toppled.
+### The wave
+
+- **A domino starts falling exactly when a falling neighbor touches it or the runner tips it,** wherever the runner is. It never rises again. Running on a domino always tips it, and the runner can't tip one from the air, or while hanging back.
+- **Each domino is counted once.** The count is how many have started to fall by the run's ending, and the rest haven't moved by then. It's never more than the course has.
+- **At a fork, contact decides which branches fall,** as it does everywhere. A domino never touches one that's further off than its own height, or that it has been steered clear of. Only a fork can be steered.
+- **Each course has a route from end to end whose gaps are all short enough to carry the wave.** However it's ridden, a falling domino keeps falling until it has toppled a neighbor or leans 64 degrees. By 45 degrees it has toppled each neighbor that's in its way across such a gap.
+- **A fork on that route topples at least one branch,** after any steering, partial or reversed.
+
+### The runner
+
 - **Standing dominoes are too far apart to cross.** The runner leaves a domino only by stepping to a neighbor that's within a stride, or by leaping, and standing neighbors are never within a stride.
-- **A leap lands on the other branch of the same fork,** on the nearest domino that has sunk no more than 0.65 m, and only if its heel is within 7 m along the row at take-off. A runner on foot who asks for such a leap makes it, and the sand never takes them as they touch down.
-- **"Leap! Press Space." is shown only when there's somewhere to land,** and the runner is on foot or about to be. One who's on foot on a dead end and can leap always gets it. That a press just before touchdown is remembered is only tested.
-- **The hint to leap for the water is given only when there's such water,** and a runner who has it ahead always gets a hint. That the other hints come first is only tested.
-- **Running puts your weight forward and hanging back puts it behind.** In the formula for a fall's speed, weight in front always adds speed and weight behind always takes some away, down to a creep.
-- **A run is scored for what happened in it.** Water is collected just when the runner stands on its domino, and that leans 24 degrees or less. The clock counts each tick from the first fall. Only a runner who rides the last domino arrives, and only one on foot is swallowed.
-- **A camp counts as flattened exactly when its domino has started to fall by the run's ending,** on the ending's own tick too. The flattened ones are a set, so each counts once, and the camps spared are the rest of the course's.
-- **Going back gives the same moment every time.** The waypoint is the whole run as it was when the runner stood on that meeting of branches, and changes only when they stand on a later one. Going back changes nothing in it but to mark the run as picked up, and then nothing moves until it's told to go on. That a key or pad tells it to, and that the picture keeps still, is only tested.
-- **A waypoint is always from the run's own desert, and a fresh start has none.** Going back is possible exactly when a run is lost after reaching one. That each button and key for starting again makes a fresh start, and that the result offers to go back, is only tested.
-- **A run is Flawless exactly when it isn't from a waypoint, and arrives within par, with all the water and no camp flattened.** Adding a score to a record leaves that Flawless just if one of the two was. That the page saves the run's own score is only tested.
-- **A result doesn't change once the run has ended.** Merging it into a record keeps the best of each figure, never loses a star or Flawless, and leaves every other level's record alone. No two levels share a record, and nothing saves one but `play` in game.stet, which moves the player's run on.
-- **Every wild desert has the same recipe,** with the seed that it's named for. A recipe asks for the first camp by the water just for an even wild seed.
+- **Running puts your weight forward and hanging back puts it behind.** In the formula for a fall's speed, weight in front always adds speed, and weight behind takes some away, down to a creep. That the domino under you follows this formula is only tested.
+- **A leap lands on the other branch of the same fork.** It goes to the nearest domino that, at take-off, is within 7 m along the row and has sunk no more than 0.65 m. If there's one, a runner on foot who asks to leap always does. The sand never takes them as they touch down, though it can a twentieth of a second later.
+- **"Leap! Press Space." is the hint only while there's somewhere to land,** and the runner is on foot or about to be. One who's about to land can still be swallowed before they can leap. One who's on foot on a dead end and can leap always gets the hint. Which dominoes are dead ends, and that a press just before touchdown is remembered, are only tested.
+- **The hint to leap for the water comes only when the other branch has water ahead,** uncollected and on a standing domino. A runner with such water always gets some hint. That the other hints come first is only tested.
+
+### Scores and records
+
+- **Only a runner who rides the last domino arrives, and only one on foot is swallowed.** The rest of what ends a run, such as lost balance or a dust devil, is only tested.
+- **Water is collected exactly when the runner stands on its domino while that leans 24 degrees or less.**
+- **A camp counts as flattened exactly when its domino has started to fall by the run's ending,** on the ending's own tick too. Each counts once, and all the others are spared.
+- **The clock counts every tick from the first fall to the ending.** After that, the result never changes.
+- **A run is Flawless exactly when it isn't from a waypoint, and arrives within par, with all the water and no camp flattened.** How long par is, and which stars a lesser run wins, are only tested.
+- **Adding a score to a record keeps the best of each figure, and never loses a star.** The record is Flawless exactly when it already was, or that run was. No two deserts share a record, and the others are left alone. Only `play` in game.stet calls for a score to be saved.
+
+### Waypoints and seeds
+
+- **Going back gives the same moment every time.** That's the whole run, as it was when the runner first stood on the latest waypoint. Nothing in it moves until it's told to go on. That moment may be too late to reach the oasis from.
+- **A waypoint is always from the run's own desert, and a fresh start has none.** Going back is possible exactly when a run is lost after reaching one. That each way of starting again makes a fresh start is only tested.
+- **Every wild desert is made from its own seed, with the same settings:** three forks, dust devils, and the first camp by the water just when the seed is even. That the desert comes out as those ask is only tested.
 
 ### Where the proofs stop
 
-"Touches" and "within a stride" mean what the formulas in contact.stet say. That these match real geometry is only tested, against rectangles drawn with real sines, and to within 30 mm. The tests try generated heights, gaps, tilts and depths, and each step and push of erratic play. The formulas allow for both dominoes' heights, and for a neighbor that has sunk away. They leave out three things:
+"Touches" and "within a stride" mean what the formulas in contact.stet say. That these match real geometry is only tested, against rectangles drawn with real sines, and to within 30 mm. The tests try generated heights, gaps, tilts and depths, and each step and push of erratic play. The formulas allow for both dominoes' heights, and for a neighbor that has sunk away, but differ from real geometry in three ways:
 
 - A domino that sinks first goes down through its neighbor, and counts as level with it.
 - If the next domino leans further than the one behind, only the top edge of the one behind can meet it. So the two can overlap at the foot.
 - A stride is measured in the side view, between the dominoes and not between footprints.
 
-A leap is measured between points that footing.stet works out, and it's only tested that they lie on the dominoes as drawn. The wave is proved to pass on one domino at a time. That it reaches the oasis is only tested, and it can be steered into a broken branch and end there. The lemmas about contact say nothing of lengths near 10^15 mm, where the arithmetic would overflow.
+A leap is measured from the runner's feet to a domino's top back edge, and it's only tested that those points are where they're drawn. The wave is proved to pass on one domino at a time. That it reaches the oasis is only tested, and it can be steered into a broken branch and end there. The proofs about contact say nothing of lengths near 10^15 mm, where the arithmetic would overflow.
 
 ### Only tested
 
@@ -91,7 +104,7 @@ A leap is measured between points that footing.stet works out, and it's only tes
 - That each fork has one camp, where the rules above put it, that flattening one doesn't end a run, and that the fork's hint names the key that spares it.
 - That steering a fork topples the branch you chose, and that a stalled wave can be escaped by a leap. You can still be too late, if the other branch has fallen and sunk.
 - That deserts can be crossed, dust devils and all. A program plays a few dozen seeds with a player's controls, and runs each of the six crossings flawlessly while deciding five times a second. It isn't perfect: toppling both branches, it brakes too late for a devil in about one wild desert in 300.
-- The page: its keys, pads, other hints, map and pause, that a held key acts once, that an address opens its desert, that it shows and saves the run's figures, and that a record from before the camps opens. test/legible.py checks the contrast of its words in screenshots, including the warning that a save has failed.
+- The page: its keys, pads, other hints, map and pause, that a held key acts once, that the result offers to go back, that the picture then keeps still until a key or pad is pressed, that an address opens its desert, that it shows and saves the run's figures, and that a record from before the camps opens. test/legible.py checks the contrast of its words in screenshots, including the warning that a save has failed.
 
 Tests check that dominoes are drawn where the rules have them, that a camp is on a phone's screen from two dominoes before its fork, that its banner is purple at every hour, that the ring has the right color and shows through rock, that a devil's track is dark, with pale sides that show at night, and which sounds are called for. The rest of the picture was checked by eye, and nobody has listened to the sound.
 
