@@ -30,6 +30,8 @@ pub fn hold(tab: BrowserTab, key: Str, time: Duration) {
 // The dominoes toppled, the water and the time.
 pub fn figures(tab: BrowserTab) -> List<Text> { tab.texts(css(".hud dl > :not(#camps) dd")) }
 
+pub fn is_lit(tab: BrowserTab, pad: Str) -> Bool { tab.attribute(pad, "aria-pressed") == "true" }
+
 // The label and the figure, as in "Camps 2 of 3".
 pub fn camps(tab: BrowserTab) -> Text { tab.texts(css("#camps > *")).join(" ") }
 

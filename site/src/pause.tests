@@ -1,5 +1,5 @@
-import test_tabs { becomes_true, css, role, wait }
-import ./helpers { figures, hold, open_game, start_crossing }
+import test_tabs { BrowserTab, becomes_true, css, role, wait }
+import ./helpers { figures, hold, is_lit, open_game, start_crossing }
 
 with test_tabs
 
@@ -18,11 +18,42 @@ test "a pause stops the clock and the wave, and the same key resumes" {
 test "a key that's let go during a pause isn't still held afterward" {
   tab = start_crossing()
   tab.key_down("right")
-  expect tab.attribute("Run", "aria-pressed") == "true"
+  wait(1500ms)
+  expect is_lit(tab, "Run")
   tab.click("Pause")
   tab.key_up("right")
-  tab.click("Resume")
-  expect tab.attribute("Run", "aria-pressed") == "false"
+  end_pause(tab, each(Exit.button, :p))
+  expect not is_lit(tab, "Run") and water_at(tab, "4.5 s") == "0 of 3"
+}
+
+// The ways to end a pause. Space presses Resume, which has the focus.
+type Exit = p | escape | space | button
+
+fn end_pause(tab: BrowserTab, exit: Exit) {
+  if exit == :button { tab.click("Resume") } else { tab.press(exit.name) }
+  expect tab.count(role(:dialog)) == 0
+}
+
+fn water_at(tab: BrowserTab, time: Str) -> Text {
+  expect becomes_true(5s, () => figures(tab)[2] == time)
+  figures(tab)[1]
+}
+
+test "a key that's down as a pause ends acts at once" {
+  set_time_limit(120s)
+  (exit, is_pressed_again) =
+    each((Exit.p, false), (Exit.p, true), (Exit.escape, false), (Exit.button, true))
+  tab = start_crossing()
+  tab.key_down("right")
+  wait(1500ms)
+  tab.press("p")
+  if is_pressed_again {
+    tab.key_up("right")
+    tab.key_down("right")
+  }
+
+  end_pause(tab, exit)
+  expect is_lit(tab, "Run") and water_at(tab, "4.0 s") == "1 of 3"
 }
 
 test "Space is for leaping, even when the Pause button has the focus" {
