@@ -1,3 +1,4 @@
+import random
 import test_tabs { BrowserTab, becomes_true, css, role, wait }
 import ./helpers { figures, hold, is_lit, open_game, start_crossing }
 
@@ -54,6 +55,55 @@ test "a key that's down as a pause ends acts at once" {
 
   end_pause(tab, exit)
   expect is_lit(tab, "Run") and water_at(tab, "4.0 s") == "1 of 3"
+}
+
+table Key | pad: Str {
+  right   | "Run"
+  d       | "Run"
+  left    | "Hang back"
+  a       | "Hang back"
+  up      | "Steer far"
+  w       | "Steer far"
+  down    | "Steer near"
+  s       | "Steer near"
+}
+
+test "whatever pauses there have been, the keys that act are those that are down" (seed: u32) {
+  set_time_limit(120s)
+  tab = start_crossing()
+
+  // A key stops being heard when it's let go, or when the player leaves the window.
+  var rng = random.new(seed), down = List<Key>(), heard = List<Key>(), is_paused = false
+  for _ in 0..60 {
+    key = Key.all[rng.below(Key.all.size)]
+    match rng.below(12) {
+      0 => {
+        tab.hide()
+        tab.show()
+        heard.clear()
+        is_paused = true
+      }
+      1..=4 => {
+        if is_paused { end_pause(tab, Exit.all[rng.below(4)]) } else { tab.press("p") }
+        is_paused = not is_paused
+      }
+      5..=6 => if down.last() is some(latest) { tab.key_repeat(latest.name) }
+      else => if down.has(key) {
+        tab.key_up(key.name)
+        down.retain(other => other != key)
+        heard.retain(other => other != key)
+      } else {
+        tab.key_down(key.name)
+        down.push(key)
+        heard.push(key)
+      }
+    }
+
+    if not is_paused {
+      expect Set.of(tab.texts(css(`.pad[aria-pressed="true"]`)))
+        == Set.of(heard.map(held => Text(held.pad)))
+    }
+  }
 }
 
 test "Space is for leaping, even when the Pause button has the focus" {
