@@ -23,6 +23,8 @@ Should four stars be Flawless after going back to a waypoint? For now they aren'
 
 The pads on the screen do the same for a finger or a mouse.
 
+A key for running, hanging back or steering that's down as a pause ends acts at once, whether it went down before the pause or during it. Space during a pause never leaps. A pause lets go of the pads. Leaving the window pauses too, and then a key from before has to be pressed again.
+
 There are six crossings, from dawn to night, and a wild desert for each seed from 1 to 999999, which has an address such as `/?seed=4021`. A crossing has four stars: for arriving, for collecting all the water, for making par, and for sparing every camp. Water can be reached only while its domino is nearly upright, so you have to be at the crest. A dust devil keeps to the track that's marked on the sand.
 
 Your best time, water, count and camps spared are kept in the browser when you arrive, and needn't come from one run. A single run that wins all four stars is **Flawless**, and the desert's record says so from then on. Stars gathered over several runs don't earn that. A record from before there were camps keeps its figures and stars, with no camps spared.
@@ -104,7 +106,7 @@ A leap is measured from the runner's feet to a domino's top back edge, and it's 
 - That each fork has one camp, where the rules above put it, that flattening one doesn't end a run, and that the fork's hint names the key that spares it.
 - That steering a fork topples the branch you chose, and that a stalled wave can be escaped by a leap. You can still be too late, if the other branch has fallen and sunk.
 - That deserts can be crossed, dust devils and all. A program plays a few dozen seeds with a player's controls, and runs each of the six crossings flawlessly while deciding five times a second. It isn't perfect: toppling both branches, it brakes too late for a devil in about one wild desert in 300.
-- The page: its keys, pads, other hints, map and pause, that a held key acts once, that the result offers to go back, that the picture then keeps still until a key or pad is pressed, that an address opens its desert, that it shows and saves the run's figures, and that a record from before the camps opens. test/legible.py checks the contrast of its words in screenshots, including the warning that a save has failed.
+- The page: its keys, pads, other hints, map and pause, that a held key acts once, that a pause doesn't change what held keys do, that the result offers to go back, that the picture then keeps still until a key or pad is pressed, that an address opens its desert, that it shows and saves the run's figures, and that a record from before the camps opens. test/legible.py checks the contrast of its words in screenshots, including the warning that a save has failed.
 
 Tests check that dominoes are drawn where the rules have them, that a camp is on a phone's screen from two dominoes before its fork, that its banner is purple at every hour, that the ring has the right color and shows through rock, that a devil's track is dark, with pale sides that show at night, and which sounds are called for. The rest of the picture was checked by eye, and nobody has listened to the sound.
 

@@ -15,9 +15,7 @@ fn key_down(event: KeyEvent) {
   if game.screen != :playing or event.ctrl or event.alt or event.meta { return }
   if control_for(event.code) is some(control) {
     event.prevent_default()
-
-    // A key that's still held from the last run mustn't set the next one going.
-    if not (event.repeat and game.journey.is_waiting) { game.press(event.code, control) }
+    game.press(event.code, control, is_repeat: event.repeat)
   } else if event.key == "Escape" and not event.repeat {
     event.prevent_default()
     game.pause()

@@ -65,30 +65,37 @@ pub fn restart() { start(@level) }
 
 pub fn go_back() {
   @journey.go_back()
-  @input = Input()
+  @input = Input(hears_repeats: false)
   @focus = settled(@run.feet(), running_lead)
 }
 
 pub fn pause() {
   if @screen == :playing and @run.ending is none { @screen = :paused }
 
-  // A key that's let go in a dialog or in another window may never be reported.
-  @input = Input()
+  // The card hears the keys, but a pad that's let go behind it may never be reported.
+  @input.release_pads()
 }
 
-pub fn resume() { @screen = :playing }
+pub fn resume() {
+  @screen = :playing
+  if @input.is_moving() { @journey.go_on() }
+}
 
 task pause_when_away {
   loop {
     await Window.wait_for(["blur", "visibilitychange"])
     pause()
+
+    // A key that's let go in another window is never reported.
+    @input = Input(hears_repeats: false)
   }
 }
 
-pub fn press(source: Str, control: Control) {
+pub fn press(source: Str, control: Control, is_repeat: Bool = false) {
+  if is_repeat and not @input.hears_repeats { return }
   sound.wake()
-  @input.press(source, control)
-  @journey.go_on()
+  @input.press(source, control, is_paused: @screen == :paused)
+  if @screen != :paused { @journey.go_on() }
 }
 
 pub fn release(source: Str) { @input.release(source) }

@@ -1,7 +1,7 @@
 // Going back to a waypoint, on the page. A `twin` keeps in step with it, to tell what to press.
 import test_tabs { BrowserTab, TestColor, becomes_true, css, role, wait }
 import ./helpers {
-  camps, card, figures, hold, hold_for_a_beat, human_controls, run_with_rests, start_crossing,
+  camps, card, figures, hold, hold_for_a_beat, human_controls, is_lit, run_with_rests, start_crossing,
 }
 import ./hud { seconds_text }
 import ./level { Crossing }
@@ -138,6 +138,30 @@ test "any key or pad for playing sets the run going, but not one that was alread
     expect figures(tab)[2] != waiting[2] and not tab.is_visible("Hold → to go on.")
     expect becomes_true(10s, () => tab.is_visible("From the waypoint"))
   }
+}
+
+test "a wait at the waypoint ends with a pause only if a new key for moving is still down" {
+  set_time_limit(600s)
+  tab = lose_after_a_waypoint()
+  tab.key_down("d")
+  tab.click("From the waypoint")
+  waiting = readings(tab)
+  tab.press("p")
+  tab.key_repeat("d")
+  tab.press("right")
+  tab.key_down("space")
+  tab.press("p")
+  tab.key_repeat("space")
+  wait(500ms)
+  tab.key_up("space")
+  expect readings(tab) == waiting
+
+  tab.press("p")
+  tab.key_down("up")
+  tab.press("p")
+  tab.key_repeat("d")
+  wait(500ms)
+  expect figures(tab)[2] != waiting[2] and is_lit(tab, "Steer far") and not is_lit(tab, "Run")
 }
 
 test "every way of starting afresh forgets the waypoint" {

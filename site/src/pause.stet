@@ -2,6 +2,7 @@
 import widgets/dialog
 import widgets/shortcuts
 import ./game
+import ./input { control_for }
 import ./sound
 
 type Order = pause | restart | mute
@@ -29,8 +30,20 @@ pub fn hear_shortcut(event: KeyEvent) {
   }
 }
 
+// The keys for playing are heard during a pause too, so that they act as soon as it ends.
+fn key_down(event: KeyEvent) {
+  if control_for(event.code) is some(control) and not (event.ctrl or event.alt or event.meta) {
+    game.press(event.code, control, is_repeat: event.repeat)
+
+    // Space is also for the card's buttons.
+    if control != :leap { return }
+  }
+
+  hear_shortcut(event)
+}
+
 pub view Pause() {
-  <dialog.Dialog aria-label="Paused" on.close={game.resume()} on.keydown={hear_shortcut(event)}>
+  <dialog.Dialog aria-label="Paused" on.close={game.resume()} on.keydown={key_down(event)}>
     <p class="eyebrow">{game.level.title()}</p>
     <h2>"Paused"</h2>
     <ul class="help">

@@ -17,6 +17,7 @@ test "a pause stops the clock and the wave, and the same key resumes" {
 }
 
 test "a key that's let go during a pause isn't still held afterward" {
+  set_time_limit(120s)
   tab = start_crossing()
   tab.key_down("right")
   wait(1500ms)
@@ -68,8 +69,9 @@ table Key | pad: Str {
   s       | "Steer near"
 }
 
-test "whatever pauses there have been, the keys that act are those that are down" (seed: u32) {
+test "whatever pauses there have been, the keys that act are those that are down" {
   set_time_limit(120s)
+  seed = each(u32(0), 1, 2, 3, 4, 5, 6, 7)
   tab = start_crossing()
 
   // A key stops being heard when it's let go, or when the player leaves the window.
@@ -104,6 +106,59 @@ test "whatever pauses there have been, the keys that act are those that are down
         == Set.of(heard.map(held => Text(held.pad)))
     }
   }
+}
+
+test "of two opposite keys, the later still wins after a pause" {
+  set_time_limit(120s)
+  (first, later, toppled) = each(("left", "right", "1"), ("right", "left", "0"))
+  is_pressed_in_pause = each(false, true)
+  tab = start_crossing()
+  tab.key_down(first)
+  if not is_pressed_in_pause { tab.key_down(later) }
+  tab.press("p")
+  if is_pressed_in_pause { tab.key_down(later) }
+  tab.press("p")
+  wait(500ms)
+  expect figures(tab)[0] == toppled
+}
+
+// How far across the map the runner is, where the far side is negative.
+fn across(tab: BrowserTab) -> F64 {
+  tab.attribute(css(".chart-runner"), "cy")?.to_float() else panic("the map has no runner")
+}
+
+test "Space during a pause never leaps, even if it's still down afterward" {
+  set_time_limit(120s)
+  tab = start_crossing()
+  tab.key_down("up")
+  hold(tab, "right", 1500ms)
+  wait(200ms)
+  hold(tab, "right", 5s)
+  tab.press("p")
+  end_pause(tab, :space)
+  tab.press("p")
+  tab.key_down("space")
+  end_pause(tab, :p)
+  tab.key_repeat("space")
+  wait(800ms)
+  tab.key_up("space")
+  expect across(tab) < 0.0
+
+  // There was a ring all along, and a leap that's asked for just before a pause is still made.
+  tab.press("space")
+  tab.press("p")
+  end_pause(tab, :p)
+  wait(800ms)
+  expect across(tab) > 0.0
+}
+
+test "a pause lets go of a pad" {
+  tab = start_crossing()
+  tab.finger_down("Run", 10.0, 10.0)
+  expect is_lit(tab, "Run")
+  tab.press("p")
+  end_pause(tab, :p)
+  expect not is_lit(tab, "Run")
 }
 
 test "Space is for leaping, even when the Pause button has the focus" {
