@@ -1,3 +1,5 @@
+import test_tabs { BrowserTab, becomes_true, css, wait }
+import ./helpers { camps, figures, hold, start_crossing }
 import ./level { Level, Seed }
 import ./rules/desert { Desert, Recipe }
 import ./rules/guide { Tactic }
@@ -101,4 +103,68 @@ test "the hint to leap for the water lasts until the ring is on it, and goes onc
   }
 
   expect hint_for(run) is none | some(:ease_off)
+}
+
+fn shown(tab: BrowserTab) -> Text { tab.texts(css(".hints p")).join("") }
+
+fn shown_at(tab: BrowserTab, time: Str) -> Text {
+  expect becomes_true(5s, () => figures(tab)[2] == time)
+  shown(tab)
+}
+
+fn near_first_fork() -> BrowserTab {
+  tab = start_crossing()
+  tab.key_down("up")
+  hold(tab, "right", 1500ms)
+  wait(200ms)
+  hold(tab, "right", 3600ms)
+  tab
+}
+
+test "a runner who rests before a fork is told to keep up, and then that it's too late"
+    with test_tabs {
+  set_time_limit(120s)
+  tab = near_first_fork()
+  expect shown(tab) == "Camp on the near branch! Keep up, and hold ↑ to steer clear."
+  wait(500ms)
+  tab.key_down("right")
+  expect shown_at(tab, "6.3 s") == "Too late to steer clear."
+  expect shown_at(tab, "6.9 s") == "Too late to steer clear."
+  expect shown_at(tab, "7.2 s") == "" and camps(tab) == "Camps 0 of 1"
+}
+
+test "a runner who keeps up and steers is never told that it's too late" with test_tabs {
+  set_time_limit(120s)
+  tab = near_first_fork()
+  tab.key_down("right")
+  for _ in 0..24 {
+    wait(100ms)
+    expect not shown(tab).contains("Too late")
+  }
+
+  expect figures(tab)[2] == "7.7 s" and camps(tab) == "Camps 1 of 1"
+}
+
+test "on a camp's domino, the hint says what a new wave would do" with test_tabs {
+  set_time_limit(120s)
+  tab = start_crossing("Broken Road")
+  tab.key_down("down")
+  hold(tab, "right", 1500ms)
+  wait(200ms)
+  hold(tab, "right", 5s)
+  wait(800ms)
+  hold(tab, "right", 300ms)
+  tab.press("space")
+  wait(1s)
+  expect shown(tab) == "A new wave here would flatten the camp. Leap back!"
+  if each(true, false) {
+    tab.press("space")
+    hold(tab, "right", 2s)
+    expect figures(tab)[1] == "2 of 5" and camps(tab) == "Camps 2 of 2"
+  } else {
+    wait(10s)
+    expect shown(tab) == "A new wave here will flatten the camp. Hold → to go on."
+    hold(tab, "right", 200ms)
+    expect camps(tab) == "Camps 1 of 2"
+  }
 }
