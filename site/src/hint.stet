@@ -41,6 +41,15 @@ pub fn hint_for(run: Run) -> Hint? {
   claim if result == :water { has_water_across }
   claim if run.ending is none and has_water_across { result is not none }
 
+  // Nobody is simply told to start a wave that would flatten a camp.
+  spec is_by_a_camp = any camp, domino in run.wave.course.dominoes {
+    domino.has_camp
+      and not run.wave.toppled.has(camp)
+      and (camp == run.runner.index or domino.behind.has(run.runner.index))
+  }
+
+  claim if is_by_a_camp { result != :revive }
+
   if run.ending is not none { return none }
   index = run.runner.index
   dead_end = next_dead_end(run)

@@ -1,11 +1,13 @@
+import random
 import test_tabs { BrowserTab, becomes_true, css, wait }
 import ./helpers { camps, figures, hold, start_crossing }
 import ./level { Level, Seed }
+import ./rules/angle { degree }
 import ./rules/desert { Desert, Recipe }
 import ./rules/guide { Tactic }
 import ./rules/outlook { is_dead_end }
 import ./rules/runner { Controls, Pace }
-import ./rules/wave { Steer }
+import ./rules/wave { Load, Steer }
 
 // The hints that the guide is given, in order and without repeats.
 fn hints_on(level: Level, tactic: Tactic) -> List<Hint> {
@@ -85,6 +87,75 @@ test "whoever holds the key that the fork's hint names spares every camp" (seed:
   }
 
   expect run.ending?.fate == :arrived and run.camps_spared() == 2
+}
+
+test "it's said to be too late just when the fork is past steering and will take the camp" (
+  seed: Seed,
+) {
+  var rng = random.new(seed), controls = Controls {}, is_resting = false
+  var run = Run(Desert(Recipe { ..Level.wild(seed).recipe(), forks: 1, has_devils: false }))
+  fork = run.wave.course.dominoes.find_where(domino => domino.lane == :fork) else panic("no fork")
+  camp = run.wave.course.camps()[0]
+
+  // These are the hints from when the fork leans 22 degrees until the camp's domino falls.
+  var late = List<Text>()
+  while not run.wave.pieces[fork].is_buried() {
+    if run.tick % 30 == 0 {
+      is_resting = run.has_begun() and rng.below(5) == 0
+      if rng.below(4) == 0 { controls.steer = rng.between(-1, 1) }
+    }
+
+    controls.pace = if is_resting { :still } else { guide.controls(run, :topple_both).pace }
+    run.advance(controls)
+    words = hint_for(run)?.words else ""
+    if run.ending is none
+        and run.wave.pieces[fork].pose.tilt >= 22 * degree
+        and not run.wave.toppled.has(camp) {
+      late.push(words)
+    } else {
+      expect words != "Too late to steer clear."
+    }
+  }
+
+  expect late.all(words => not words.contains("hold ↑") and not words.contains("hold ↓"))
+  if run.wave.toppled.has(camp) {
+    expect not late.has("")
+  } else {
+    expect not late.has("Too late to steer clear.")
+  }
+}
+
+// Whether a camp goes down within five seconds, if the runner tips the domino that they're on.
+fn would_tipping_flatten(run: Run) -> Bool {
+  var tipped = copy run.wave
+  tipped.advance(Load { index: run.runner.index, weight: 45 })
+  for _ in 0..600 { tipped.advance(none) }
+  tipped.course.camps().any(camp => tipped.toppled.has(camp) and not run.wave.toppled.has(camp))
+}
+
+test "a hint to start a wave says that it flattens the camp just when it does" (seed: Seed) {
+  var run = Run(Desert(Recipe { ..Level.wild(seed).recipe(), forks: 1, has_devils: false }))
+  var landings = Set<Int>()
+
+  // The runner steers clear of the camp, and a copy leaps to each domino that the ring is on.
+  while run.ending is none and landings.size < 4 {
+    run.advance(Controls { ..guide.controls(run, :spare_camps), leap: false })
+    target = run.runner.leap_target(run.wave) else continue
+    if run.runner.flight is not none or landings.has(target) { continue }
+    landings.add(target)
+
+    var leaper = copy run
+    leaper.advance(Controls { leap: true })
+    for _ in 0..3 {
+      for _ in 0..400 { leaper.advance(Controls {}) }
+      words = hint_for(leaper)?.words else ""
+      if not words.contains("new wave") { continue }
+      expect words.contains("flatten the camp") == would_tipping_flatten(leaper)
+      if words.contains("flatten the camp") {
+        expect words.contains("Leap back!") == (leaper.runner.leap_target(leaper.wave) is not none)
+      }
+    }
+  }
 }
 
 test "the hint to leap for the water lasts until the ring is on it, and goes once that's passed" {
