@@ -44,7 +44,9 @@ Each of the six crossings can be run flawlessly. A wild desert needn't be possib
 - **Every fork has one camp,** in the path of the second domino of one branch. That domino is purple, and flies a banner. In the six crossings, and in wild deserts with an odd seed, the first fork's camp is on the branch without water. With an even seed it's on the branch with water. From there the forks alternate. Camps change nothing else about a desert, or about how it falls.
 - **A camp is flattened when its domino starts to fall,** whether it's pushed or tipped, and wherever the runner is. Standing on it without tipping it does no harm, and flattening a camp never ends a run. Tents that go down after the ending don't count, in the figures or on the map.
 - **The fork's hint says which way to steer.** If that takes you away from the water, leap across past the camp, and start a new wave. The ring is purple while it's on a standing camp's domino.
-- **The hint to leap for the water** comes when no other applies, and the fork's other branch has uncollected water on a standing domino that's ahead of the runner's feet.
+- **You steer only while you stand on the fork, and only until it leans 22 degrees,** so you have to keep up with the crest. From then on, if it's set to topple the camp's branch, the hint is "Too late to steer clear." until the camp is flattened. Every other hint comes before that one.
+- **On a standing camp's domino, or the one before it,** the hint to start a new wave gives way to a warning that it would flatten the camp. That says to leap back if there's a ring, and otherwise to go on.
+- **The hint to leap for the water** comes when no other applies but "Too late", and the fork's other branch has uncollected water on a standing domino that's ahead of the runner's feet.
 
 ### Leaps and strides
 
@@ -70,7 +72,8 @@ These are proved for every course and however you play, except where they say "o
 - **Running puts your weight forward and hanging back puts it behind.** In the formula for a fall's speed, weight in front always adds speed, and weight behind takes some away, down to a creep. That the domino under you follows this formula is only tested.
 - **A leap lands on the other branch of the same fork.** It goes to the nearest domino that, at take-off, is within 7 m along the row and has sunk no more than 0.65 m. If there's one, a runner on foot who asks to leap always does. The sand never takes them as they touch down, though it can a twentieth of a second later.
 - **"Leap! Press Space." is the hint only while there's somewhere to land,** and the runner is on foot or about to be. One who's about to land can still be swallowed before they can leap. One who's on foot on a dead end and can leap always gets the hint. Which dominoes are dead ends, and that a press just before touchdown is remembered, are only tested.
-- **The hint to leap for the water comes only when the other branch has water ahead,** uncollected and on a standing domino. A runner with such water always gets some hint. That the other hints come first is only tested.
+- **The hint to leap for the water comes only when the other branch has water ahead,** uncollected and on a standing domino. A runner with such water always gets some hint. The order of the hints is only tested.
+- **"Hold → to start a new wave from here" is never the hint on a standing camp's domino, or the one before it.** The warning about a new wave comes only there, and says to leap back just when there's somewhere to land. That it's given, and that such a wave does flatten the camp, are only tested.
 
 ### Scores and records
 
@@ -103,7 +106,7 @@ A leap is measured from the runner's feet to a domino's top back edge, and it's 
 - That fallen dominoes sink, that only the domino under the runner feels their weight, and that it changes the wave's pace by enough to matter.
 - That a seed gives the desert that it always has. The six crossings and 500 or so wild deserts are compared with fixed fingerprints, and one run of each crossing with a fixed time.
 - That a desert's rows vary, fork around rocks and meet again at a wide domino, and that each of its forks is on the route.
-- That each fork has one camp, where the rules above put it, that flattening one doesn't end a run, and that the fork's hint names the key that spares it.
+- That each fork has one camp, where the rules above put it, that flattening one doesn't end a run, that the fork's hint names the key that spares it, and that "Too late" comes only when the camp is going to fall.
 - That steering a fork topples the branch you chose, and that a stalled wave can be escaped by a leap. You can still be too late, if the other branch has fallen and sunk.
 - That deserts can be crossed, dust devils and all. A program plays a few dozen seeds with a player's controls, and runs each of the six crossings flawlessly while deciding five times a second. It isn't perfect: toppling both branches, it brakes too late for a devil in about one wild desert in 300.
 - The page: its keys, pads, other hints, map and pause, that a held key acts once, that a pause doesn't change what held keys do, that the result offers to go back, that the picture then keeps still until a key or pad is pressed, that an address opens its desert, that it shows and saves the run's figures, and that a record from before the camps opens. test/legible.py checks the contrast of its words in screenshots, including the warning that a save has failed.

@@ -1,24 +1,28 @@
 // The line of advice that's shown during a run.
 import ./rules/outlook {
-  camp_lane, is_dead_end, is_water_across, next_dead_end, next_devil, next_fork, water_across,
+  camp_lane, is_a_camp_doomed, is_by_camp, is_dead_end, is_water_across, next_dead_end, next_devil,
+  next_fork, water_across,
 }
 import ./rules/run { Run }
 import ./rules/runner { leap_memory, wobble_limit }
 import ./rules/wave { last_steering_tilt }
 
-pub table Hint | words: Str                                        | is_urgent: Bool {
+pub table Hint | words: Str                                     | is_urgent: Bool {
   begin        | "Hold → to tip the first domino, and run with the wave." | false
-  go_on        | "Hold → to go on."                                | false
-  revive       | "Hold → to start a new wave from here."           | false
-  far_camp     | "Camp on the far branch! Hold ↓ to steer clear."  | false
-  near_camp    | "Camp on the near branch! Hold ↑ to steer clear." | false
-  water        | "Leap for the water when the ring reaches it."    | false
+  go_on        | "Hold → to go on."                             | false
+  revive       | "Hold → to start a new wave from here."        | false
+  spare_camp   | "A new wave here would flatten the camp. Leap back!" | false
+  lose_camp    | "A new wave here will flatten the camp. Hold → to go on." | false
+  far_camp     | "Camp on the far branch! Keep up, and hold ↓ to steer clear." | false
+  near_camp    | "Camp on the near branch! Keep up, and hold ↑ to steer clear." | false
+  too_late     | "Too late to steer clear."                     | false
+  water        | "Leap for the water when the ring reaches it." | false
   break_ahead  | "The wave stops at the red domino. Get ready to leap." | false
   devil        | "Dust devil! Hurry past, or hold ← to stall until it crosses." | false
   stranded     | "The wave stops here, and the other branch is out of reach." | false
-  leap         | "Leap! Press Space."                              | true
-  ease_off     | "Let go of → to get your balance!"                | true
-  climb        | "You’re sinking! Hold → to climb the wave."       | true
+  leap         | "Leap! Press Space."                           | true
+  ease_off     | "Let go of → to get your balance!"             | true
+  climb        | "You’re sinking! Hold → to climb the wave."    | true
 }
 
 // The most pressing comes first.
@@ -50,6 +54,10 @@ pub fn hint_for(run: Run) -> Hint? {
 
   claim if is_by_a_camp { result != :revive }
 
+  // That warning comes only there, and says to leap back just when there's somewhere to land.
+  claim if result == :spare_camp { is_by_a_camp and has_ring }
+  claim if result == :lose_camp { is_by_a_camp and not has_ring }
+
   if run.ending is not none { return none }
   index = run.runner.index
   dead_end = next_dead_end(run)
@@ -67,8 +75,13 @@ pub fn hint_for(run: Run) -> Hint? {
     return if camp_lane(run.wave, fork) == :far { :far_camp } else { :near_camp }
   }
 
-  if is_becalmed(run) { return :revive }
+  if is_becalmed(run) {
+    if not is_by_camp(run.wave, index) { return :revive }
+    return if run.runner.leap_target(run.wave) is none { :lose_camp } else { :spare_camp }
+  }
+
   if water_across(run) is not none { return :water }
+  if is_a_camp_doomed(run.wave) { return :too_late }
   none
 }
 

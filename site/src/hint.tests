@@ -24,7 +24,7 @@ fn hints_on(level: Level, tactic: Tactic) -> List<Hint> {
   given
 }
 
-expect hints_on(:crossing(:first_light), :topple_both) == [:begin, :near_camp]
+expect hints_on(:crossing(:first_light), :topple_both) == [:begin, :near_camp, :too_late]
 
 expect hints_on(:crossing(:broken_road), :steer_to_sure_branch)
   == [:begin, :far_camp, :water, :near_camp, :water]
@@ -156,6 +156,13 @@ test "a hint to start a wave says that it flattens the camp just when it does" (
       }
     }
   }
+}
+
+test "past a spared camp, the hint on a standing domino is still to start a new wave" {
+  var run = Run(Desert(Level.crossing(:broken_road).recipe()))
+  while run.runner.flight?.jump != :leap { run.advance(guide.controls(run, :spare_camps)) }
+  while run.runner.flight is not none { run.advance(Controls {}) }
+  expect run.camps_spared() == 2 and hint_for(run)?.words == "Hold → to start a new wave from here."
 }
 
 test "the hint to leap for the water lasts until the ring is on it, and goes once that's passed" {

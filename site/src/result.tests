@@ -27,8 +27,8 @@ test "steering from both camps and leaping for the water is flawless" {
   tab = start_crossing("Broken Road")
   hints = cross(tab, run => human_controls(run, :spare_camps))
   expect Set.of(hints.filter(hint => hint.contains("Camp") or hint.contains("water"))).keys() == [
-    "Camp on the far branch! Hold ↓ to steer clear.",
-    "Camp on the near branch! Hold ↑ to steer clear.",
+    "Camp on the far branch! Keep up, and hold ↓ to steer clear.",
+    "Camp on the near branch! Keep up, and hold ↑ to steer clear.",
     "Leap for the water when the ring reaches it.",
   ]
   expect_goals(tab, 5, 2)

@@ -59,7 +59,7 @@ fn between_pivots(from: Body, to: Body, tilt: Tilt) -> Int {
 fn drop(from: Body, to: Body) -> Int { max(to.pose.sunk - from.pose.sunk, 0) }
 
 // Whether `from` would ever come down on `to`, and not short of it or beside it.
-fn is_aimed_at(from: Body, to: Body) -> Bool {
+pub fn is_aimed_at(from: Body, to: Body) -> Bool {
   gap(from.domino, to.domino) < from.domino.height
     and lines_up(from.domino, to.domino, veer: from.pose.veer)
 }

@@ -1,8 +1,9 @@
 // What lies just ahead of the runner. The hints and the guide both go by this.
+import ./contact { is_aimed_at }
 import ./devil { Devil, radius }
 import ./domino { Lane, gap }
 import ./run { Run }
-import ./wave { Wave }
+import ./wave { Wave, last_steering_tilt }
 
 // About how far a runner who's hurrying the wave goes in a tick.
 const hurrying_speed = 60
@@ -42,6 +43,29 @@ pub fn camp_lane(wave: Wave, fork: Int) -> Lane {
   camp = wave.course.dominoes[fork..].first_where(domino => domino.has_camp)
     else panic("a fork has no camp")
   camp.lane
+}
+
+// Whether a fork is past steering, and is set to topple the branch of a camp that's still standing.
+pub fn is_a_camp_doomed(wave: Wave) -> Bool {
+  wave.course.camps().any(
+    camp => not wave.toppled.has(camp)
+      and wave.course.dominoes[camp].behind.any(head => is_set_to_topple(wave, head))
+  )
+}
+
+fn is_set_to_topple(wave: Wave, head: Int) -> Bool {
+  wave.course.dominoes[head].behind.any(
+    fork => wave.pieces[fork].pose.tilt >= last_steering_tilt
+      and is_aimed_at(wave.body(fork), wave.body(head))
+  )
+}
+
+// Whether this is a standing camp's domino, or the one before it.
+pub fn is_by_camp(wave: Wave, index: Int) -> Bool {
+  wave.course.camps().any(
+    camp => not wave.toppled.has(camp)
+      and (camp == index or wave.course.dominoes[camp].behind.has(index))
+  )
 }
 
 // Whether a domino is standing, with water to collect, ahead of the runner on their fork's other
