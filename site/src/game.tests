@@ -1,7 +1,8 @@
 // Going back to a waypoint, on the page. A `twin` keeps in step with it, to tell what to press.
 import test_tabs { BrowserTab, TestColor, becomes_true, css, role, wait }
 import ./helpers {
-  camps, card, figures, hold, hold_for_a_beat, human_controls, is_lit, run_with_rests, start_crossing,
+  camps, card, figures, hold, hold_for_a_beat, human_controls, is_lit, run_with_rests,
+  start_crossing,
 }
 import ./hud { seconds_text }
 import ./level { Crossing }
@@ -162,6 +163,31 @@ test "a wait at the waypoint ends with a pause only if a new key for moving is s
   tab.key_repeat("d")
   wait(500ms)
   expect figures(tab)[2] != waiting[2] and is_lit(tab, "Steer far") and not is_lit(tab, "Run")
+}
+
+test "Escape does nothing while the result offers to go back" {
+  set_time_limit(600s)
+  tab = lose_after_a_waypoint()
+  for _ in 0..3 {
+    tab.press("escape")
+    wait(1s)
+    expect buttons(tab) == ["From the waypoint", "Run again", "Menu"]
+  }
+
+  expect tab.is_focused("From the waypoint")
+  tab.click("From the waypoint")
+  expect tab.is_visible("Hold → to go on.") and flags(tab) == 1
+}
+
+test "on any other result, Escape opens the menu" {
+  set_time_limit(600s)
+  has_arrived = each(true, false)
+  tab = start_crossing()
+  if has_arrived { run_with_rests(tab) } else { hold(tab, "right", 200ms) }
+  headline = if has_arrived { "You reached the oasis" } else { "Swallowed by the sand" }
+  expect becomes_true(10s, () => tab.is_visible(headline))
+  tab.press("escape")
+  expect tab.count(css(".menu")) == 1
 }
 
 test "every way of starting afresh forgets the waypoint" {
