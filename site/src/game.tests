@@ -179,6 +179,26 @@ test "Escape does nothing while the result offers to go back" {
   expect tab.is_visible("Hold → to go on.") and flags(tab) == 1
 }
 
+test "the offer to go back lasts until the player chooses one of the buttons, or R" {
+  set_time_limit(600s)
+  tab = lose_after_a_waypoint()
+  letters = "a b c d e f g h i j k l m n o p q s t u v w x y z"
+  others = "backspace delete home end left right up down tab shift+tab escape shift+escape"
+  for key in "{letters} {others}".split(' ') {
+    for _ in 0..3 {
+      tab.press(key)
+      expect tab.is_visible("From the waypoint")
+    }
+  }
+
+  // A phone's Back button cancels a dialog without any key.
+  tab.fire_event(css("dialog"), "cancel")
+  tab.hide()
+  tab.show()
+  tab.click("From the waypoint")
+  expect tab.is_visible("Hold → to go on.")
+}
+
 test "on any other result, Escape opens the menu" {
   set_time_limit(600s)
   has_arrived = each(true, false)
