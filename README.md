@@ -35,6 +35,7 @@ Each of the six crossings can be run flawlessly. A wild desert needn't be possib
 
 - **A waypoint is the wide domino where a fork's branches meet.** It's reached the first time that the runner stands on it, and replaces the one before. The map flags the latest. A runner who's lost just as they touch down on it hasn't reached it.
 - **After a loss, "From the waypoint" starts a new run** with everything as it was when the latest was reached, the clock too. That's the same moment however often you go back, even if it was a bad one.
+- **While a result offers that, Escape does nothing.** On any other result it opens the menu.
 - **Nothing moves until you press a key or pad** for running, hanging back, steering or leaping. A key that's been held since before you went back has to be pressed again.
 - **Arriving wins the stars for the figures at the oasis,** and they go into the record. **It's never Flawless after going back,** since the desert then took more than one run.
 - **"Run again", "Start again", R, the menu and a reload forget the waypoint,** so it's never offered in another desert or after a fresh start.
@@ -109,7 +110,7 @@ A leap is measured from the runner's feet to a domino's top back edge, and it's 
 - That each fork has one camp, where the rules above put it, that flattening one doesn't end a run, that the fork's hint names the key that spares it, and that "Too late" comes only when the camp is going to fall.
 - That steering a fork topples the branch you chose, and that a stalled wave can be escaped by a leap. You can still be too late, if the other branch has fallen and sunk.
 - That deserts can be crossed, dust devils and all. A program plays a few dozen seeds with a player's controls, and runs each of the six crossings flawlessly while deciding five times a second. It isn't perfect: toppling both branches, it brakes too late for a devil in about one wild desert in 300.
-- The page: its keys, pads, other hints, map and pause, that a held key acts once, that a pause doesn't change what held keys do, that the result offers to go back, that the picture then keeps still until a key or pad is pressed, that an address opens its desert, that it shows and saves the run's figures, and that a record from before the camps opens. test/legible.py checks the contrast of its words in screenshots, including the warning that a save has failed.
+- The page: its keys, pads, other hints, map and pause, that a held key acts once, that a pause doesn't change what held keys do, that the result offers to go back until you choose, that the picture then keeps still until a key or pad is pressed, that an address opens its desert, that it shows and saves the run's figures, and that a record from before the camps opens. test/legible.py checks the contrast of its words in screenshots, including the warning that a save has failed.
 
 Tests check that dominoes are drawn where the rules have them, that a camp is on a phone's screen from two dominoes before its fork, that its banner is purple at every hour, that the ring has the right color and shows through rock, that a devil's track is dark, with pale sides that show at night, and which sounds are called for. The rest of the picture was checked by eye, and nobody has listened to the sound.
 

@@ -26,12 +26,18 @@ fn spared_text() -> Text {
   "{game.run.camps_spared()} of {game.goals.camps} camps spared"
 }
 
+fn key_down(event: KeyEvent) {
+  // Left to the browser, a second Escape would shut the card for a moment, whatever on.close does.
+  if event.key == "Escape" and game.journey.can_go_back() { event.prevent_default() }
+  hear_shortcut(event)
+}
+
 pub view Result(fate: Fate) {
   <dialog.AlertDialog
     class="result"
     aria-label={headline(fate)}
-    on.close={game.show_menu()}
-    on.keydown={hear_shortcut(event)}
+    on.close={if not game.journey.can_go_back() { game.show_menu() }}
+    on.keydown={key_down(event)}
   >
     <p class="eyebrow">{game.level.title()}</p>
     <h2>{headline(fate)}</h2>
