@@ -21,7 +21,7 @@ Should four stars be Flawless after going back to a waypoint? For now they aren'
 | Space | Leaps to the ring on the other branch. A red domino is a dead end, so leap before it sinks. |
 | P or Escape, R, M | Pauses, starts again, and turns the sound off or on. |
 
-The pads on the screen do the same for a finger or a mouse.
+The pads on the screen do the same for a finger or a mouse. Pause and Mute act once for each tap, whatever other fingers are doing. A card's buttons take only a finger that's alone, so a thumb that's still trying to leap can't press one.
 
 A key for running, hanging back or steering that's down as a pause ends acts at once, whether it went down before the pause or during it. Space during a pause never leaps. A pause lets go of the pads. Leaving the window pauses too, and then a key from before has to be pressed again.
 
@@ -110,7 +110,7 @@ A leap is measured from the runner's feet to a domino's top back edge, and it's 
 - That each fork has one camp, where the rules above put it, that flattening one doesn't end a run, that the fork's hint names the key that spares it, and that "Too late" comes only when the camp is going to fall.
 - That steering a fork topples the branch you chose, and that a stalled wave can be escaped by a leap. You can still be too late, if the other branch has fallen and sunk.
 - That deserts can be crossed, dust devils and all. A program plays a few dozen seeds with a player's controls, and runs each of the six crossings flawlessly while deciding five times a second. It isn't perfect: toppling both branches, it brakes too late for a devil in about one wild desert in 300.
-- The page: its keys, pads, other hints, map and pause, that a held key acts once, that a pause doesn't change what held keys do, that the result offers to go back until you choose, that the picture then keeps still until a key or pad is pressed, that an address opens its desert, that it shows and saves the run's figures, and that a record from before the camps opens. test/legible.py checks the contrast of its words in screenshots, including the warning that a save has failed.
+- The page: its keys, pads, other hints, map and pause, that a second finger can pause and mute, that a held key acts once, that a pause doesn't change what held keys do, that the result offers to go back until you choose, that the picture then keeps still until a key or pad is pressed, that an address opens its desert, that it shows and saves the run's figures, and that a record from before the camps opens. test/legible.py checks the contrast of its words in screenshots, including the warning that a save has failed.
 
 Tests check that dominoes are drawn where the rules have them, that a camp is on a phone's screen from two dominoes before its fork, that its banner is purple at every hour, that the ring has the right color and shows through rock, that a devil's track is dark, with pale sides that show at night, and which sounds are called for. The rest of the picture was checked by eye, and nobody has listened to the sound.
 

@@ -50,7 +50,9 @@ button.primary { color: #2a1b3d; background: var(--gold); font-weight: 700 }
 .hud dd { min-width: 3.6rem; margin: 0; font-size: 1.15rem; font-weight: 700; font-variant-numeric: tabular-nums; white-space: nowrap }
 
 .hud-buttons { display: flex; gap: 6px }
-.hud-buttons button { width: 40px; height: 40px }
+.hud-buttons button { width: 40px; height: 40px; touch-action: none }
+/* A finger that came down on an icon would go unheard if the icon changed before it lifted. */
+.hud-buttons svg { pointer-events: none }
 
 .chart { flex: 1; min-width: 0; height: 44px }
 .chart path { fill: none; stroke: rgb(255 246 232 / 75%); stroke-width: 2; stroke-linecap: round }

@@ -1,4 +1,5 @@
 // What's shown over the picture during a run: the figures, the hints and the pads.
+import browser
 import icons { Icon }
 import ./chart { Chart }
 import ./game
@@ -26,17 +27,10 @@ pub view Hud() {
       <div><dt>"Par {game.goals.par_seconds} s"</dt><dd>{@time}</dd></div>
     </dl>
     <div class="hud-buttons">
-      <button
-        class="icon"
-        aria-label="Mute"
-        aria-pressed={sound.is_muted}
-        on.click={sound.toggle()}
-      >
+      <HudButton aria-label="Mute" aria-pressed={sound.is_muted} on.press={sound.toggle()}>
         <Icon name={if sound.is_muted { icons.volume_x } else { icons.volume_2 }}/>
-      </button>
-      <button class="icon" aria-label="Pause" on.click={game.pause()}>
-        <Icon name={icons.pause}/>
-      </button>
+      </HudButton>
+      <HudButton aria-label="Pause" on.press={game.pause()}><Icon name={icons.pause}/></HudButton>
     </div>
   </header>
   <div class="hints" role="status">
@@ -53,6 +47,40 @@ pub view Hud() {
       <Pad control={:forward} label="Run"><Icon name={icons.arrow_right}/></Pad>
     </div>
   </div>
+}
+
+// A browser clicks only for a finger that's alone from start to finish, so for any other this
+// hears the finger lift.
+view HudButton(on.press, children: view(), ...button) {
+  var has_company = false
+
+  fn hear_lift(lift: TouchEvent) {
+    if not @has_company or not is_on_its_button(lift) { return }
+
+    // This keeps it to one press, in a browser that would click after all.
+    if lift.cancelable { lift.prevent_default() }
+    on.press()
+  }
+
+  <button
+    class="icon"
+    on.mount={document.on_touchstart(start => @has_company = start.touches.size > 1)}
+    on.click={on.press()}
+    on.touchend={
+      if browser.event_of(event.handle)?.as<TouchEvent>() is some(lift) { hear_lift(lift) }
+    }
+    ...
+  >
+    children()
+  </button>
+}
+
+fn is_on_its_button(lift: TouchEvent) -> Bool {
+  button = lift.current_target?.as<Element>() else return false
+  box = button.get_bounding_client_rect()
+  lift.changed_touches.any(
+    touch => box.left <= touch.client_x <= box.right and box.top <= touch.client_y <= box.bottom
+  )
 }
 
 // A pad is held with a finger or the mouse, and also shows which key does the same.
