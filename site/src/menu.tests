@@ -55,6 +55,34 @@ test "a record from before there were camps keeps its figures and stars, and isn
   expect tab.count(css(".star.won")) == 3 and tab.count(css(".star")) == 24
 }
 
+test "a damaged record counts as none for its own desert alone, until an arrival replaces it" {
+  set_time_limit(120s)
+  damaged = each(
+    `{"tenths":"x","water":3,"toppled":30}`,
+    `{"tenths":-5,"water":3,"toppled":30}`,
+    `{"tenths":150,"water":-1,"toppled":30}`,
+  )
+  flawless = `{"tenths":380,"water":5,"toppled":50,"camps":2,"is_flawless":true}`
+  tab = open_game()
+  tab.store(
+    :local,
+    "records",
+    `{"best":{"first_light":` + damaged + `,"broken_road":` + flawless + `}}`,
+  )
+  tab.reload()
+  expect tab.texts(css(".crossing small"))[..2] == ["Start here", "Best 38.0 s"]
+  expect card(tab, "First Light") == "0 of 4 stars"
+  expect card(tab, "Broken Road") == "4 of 4 stars, Flawless"
+
+  tab.click("First Light")
+  run_with_rests(tab)
+  time = figures(tab)[2]
+  tab.reload()
+  expect tab.texts(css(".crossing small"))[..2] == ["Best {time}", "Best 38.0 s"]
+  expect card(tab, "First Light") == "2 of 4 stars"
+  expect card(tab, "Broken Road") == "4 of 4 stars, Flawless"
+}
+
 test "the menu fits across a phone, with four stars and Flawless on its cards" {
   tab = open_game()
   flawless = `{"tenths":1050,"water":11,"toppled":30,"camps":5,"is_flawless":true}`
