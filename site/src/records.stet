@@ -13,7 +13,14 @@ pub fn best(level: Level) -> Score? { @saved.value.of_level(level) }
 
 pub fn save(level: Level, latest: Score) { @saved.change(it => it.add(level, latest)) }
 
-fn Records.of_level(self, level: Level) -> Score? { copy @best.get(level.key()) }
+fn Records.of_level(self, level: Level) -> Score? {
+  // Whatever was saved, nobody is shown or has to beat a figure that no run could earn.
+  claim if result is some(kept) {
+    kept.tenths >= 0 and kept.water >= 0 and kept.toppled >= 0 and kept.camps >= 0
+  }
+
+  copy @best.get(level.key())
+}
 
 fn Records.add(edit self, level: Level, latest: Score) {
   // A score goes into its own level's record, and into no other.
