@@ -29,6 +29,8 @@ There are six crossings, from dawn to night, and a wild desert for each seed fro
 
 Your best time, water, count and camps spared are kept in the browser when you arrive, and needn't come from one run. A single run that wins all four stars is **Flawless**, and the desert's record says so from then on. Stars gathered over several runs don't earn that. A record from before there were camps keeps its figures and stars, with no camps spared.
 
+A record that can't be read, or has a negative figure, counts as no record for that desert alone, until an arrival there replaces it. The records share one saved text, so if that isn't JSON at all, none can be read.
+
 Each of the six crossings can be run flawlessly. A wild desert needn't be possible to run perfectly.
 
 ### Waypoints
@@ -84,6 +86,7 @@ These are proved for every course and however you play, except where they say "o
 - **The clock counts every tick from the first fall to the ending.** After that, the result never changes.
 - **A run is Flawless exactly when it isn't from a waypoint, and arrives within par, with all the water and no camp flattened.** How long par is, and which stars a lesser run wins, are only tested.
 - **Adding a score to a record keeps the best of each figure, and never loses a star.** The record is Flawless exactly when it already was, or that run was. No two deserts share a record, and the others are left alone. Only `play` in game.stet calls for a score to be saved.
+- **A record with a negative figure counts as none, and no run earns one.** Any other record that has been read counts as it is. That one which can't be read doesn't stop the others being read is only tested.
 
 ### Waypoints and seeds
 

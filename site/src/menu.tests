@@ -76,9 +76,8 @@ test "a damaged record counts as none for its own desert alone, until an arrival
 
   tab.click("First Light")
   run_with_rests(tab)
-  time = figures(tab)[2]
   tab.reload()
-  expect tab.texts(css(".crossing small"))[..2] == ["Best {time}", "Best 38.0 s"]
+  expect tab.texts(css(".crossing small"))[..2] == ["Best 19.4 s", "Best 38.0 s"]
   expect card(tab, "First Light") == "2 of 4 stars"
   expect card(tab, "Broken Road") == "4 of 4 stars, Flawless"
 }

@@ -13,6 +13,8 @@ fn damaged_records() -> List<Text> {
   var records: List<Text> = [
     `null`,
     `true`,
+    `{"tenths":1,"tenths":"x"}`,
+    `7,"lost":7,"lost":7`,
     `{"water":3,"toppled":30}`,
     sound.replace("380", "null"),
   ]

@@ -31,6 +31,8 @@ pub fn Score.of(run: Run) -> Score? {
       and 12 * score.tenths <= run.race_ticks < 12 * (score.tenths + 1)
   }
 
+  claim if result is some(score) { score.is_sound() }
+
   // A run is flawless just when it began at the start, flattened no camp, collected all the water
   // and made par.
   spec course = run.wave.course
@@ -52,6 +54,11 @@ pub fn Score.of(run: Run) -> Score? {
 
   has_every_star = Goals(run.wave.course).stars(score) == most_stars
   Score { ..score, is_flawless: has_every_star and not run.is_from_waypoint }
+}
+
+// No run earns a negative figure, but a damaged record may have one.
+pub fn Score.is_sound(self) -> Bool {
+  @tenths >= 0 and @water >= 0 and @toppled >= 0 and @camps >= 0
 }
 
 pub fn tenths(ticks: Int) -> Int { ticks * 10 / ticks_per_second }
