@@ -7,10 +7,6 @@ A game in a web page, drawn on a 2D canvas. You run along the tops of giant domi
     stet test           # runs the tests, of which the page's need Chromium, and with --scripts Python
     stet release        # writes the site to site/dist
 
-## An open question
-
-Should four stars be Flawless after going back to a waypoint? For now they aren't. Flawless has to be earned by one run, going back starts a new one, and a record that has Flawless never loses it. To allow it, take `is_from_waypoint` out of `Score.of`.
-
 ## How to play
 
 | Key | What it does |
@@ -20,6 +16,8 @@ Should four stars be Flawless after going back to a waypoint? For now they aren'
 | ↑ ↓ or W S | Steers a teal domino into its far or near branch. Left alone it topples both, and you follow the side that you last leaned to, or else the near one. |
 | Space | Leaps to the ring on the other branch. A red domino is a dead end, so leap before it sinks. |
 | P or Escape, R, M | Pauses, starts again, and turns the sound off or on. |
+
+P, R and M go by the Latin letter, so a layout without those letters doesn't have them. During a run or a pause they give way to a running or steering key, which goes by its place. R does that on Colemak, where it's in the place of S.
 
 The pads on the screen do the same for a finger or a mouse. Pause and Mute act once for each tap, whatever other fingers are doing. A card's buttons take only a finger that's alone, so a thumb that's still trying to leap can't press one.
 
@@ -53,7 +51,9 @@ Each of the six crossings can be run flawlessly. A wild desert needn't be possib
 
 ### Leaps and strides
 
-- **A dawdler may find no leap.** A runner who topples both branches and dawdles on the broken one can find that the other has sunk. The hint says so, and the run is lost.
+- **A dawdler may find no leap.** A runner who topples both branches and dawdles on the broken one can find that the other has sunk, and the hint says that it's out of reach.
+- **"Out of reach" may not be final.** It's true of that instant, and a ring can still come as the dominoes move.
+- **A leap that's asked for in mid-step goes to where the ring is at take-off,** which may not be where it was at the press.
 - **A leap has no limit across the row.** Only its length along the row is limited, so it crosses up to 15 m, whatever rock is between. Beside a break, a leap over and a leap back get past one standing gap without tipping anything, which is slower than running.
 - **A stride is measured between dominoes,** and is 1.1 m. The runner's feet can go nearly 5 m along the row to reach one that's falling, and 3.3 m across at a fork. A step onto a sunken domino can end in quicksand.
 
