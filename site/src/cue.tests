@@ -1,9 +1,8 @@
-import ./level { Level }
-import ./rules/desert { Desert }
+import ./level { Crossing }
 import ./rules/guide
 
 test "each drop, flattened camp, leap and ending is heard once" {
-  var run = Run(Desert(Level.crossing(:broken_road).recipe())), heard = List<Cue>()
+  var run = Run(Crossing.broken_road.desert()), heard = List<Cue>()
   for _ in 0..6000 {
     before = Tally(run)
     run.advance(guide.controls(run, :steer_to_side_branch))

@@ -5,7 +5,7 @@ import ./input { Control, Input }
 import ./level { Level, Seed }
 import ./picture/camera { Vector, followed, running_lead, settled }
 import ./records
-import ./rules/desert { Desert }
+import ./rules/desert
 import ./rules/guide
 import ./rules/journey { Journey }
 import ./rules/score { Goals, Score }
@@ -22,7 +22,7 @@ pub type Screen = menu | playing | paused
 
 pub var screen = if linked_level() is none { Screen.menu } else { Screen.playing }
 pub var level = linked_level() else Level.crossing(:ember_mile)
-pub live desert = Desert(@level.recipe())
+pub live desert = @level.desert()
 pub live goals = Goals(@desert.course)
 
 pub var journey = Journey(@desert)

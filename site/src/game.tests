@@ -12,7 +12,7 @@ import ./rules/score { tenths }
 
 with test_tabs
 
-fn twin_of(crossing: Crossing) -> Journey { Journey(Desert(Level.crossing(crossing).recipe())) }
+fn twin_of(crossing: Crossing) -> Journey { Journey(crossing.desert()) }
 
 // Plays until the next waypoint has been reached, or the run ends.
 fn run_on(tab: BrowserTab, edit twin: Journey, decide: fn(Run) -> Controls) {

@@ -1,7 +1,6 @@
 import test_tabs { BrowserTab, css, open_tab, wait }
-import ./level { Crossing, Level }
+import ./level { Crossing }
 import ./picture/camera { Vector, followed, running_lead }
-import ./rules/desert { Desert }
 import ./rules/guide { Tactic }
 import ./rules/run { Run }
 import ./rules/runner { Controls, wobble_limit }
@@ -65,9 +64,7 @@ pub fn human_controls(run: Run, tactic: Tactic) -> Controls {
 // This keeps in step with the page, so that a test can tell what to press and where to look.
 pub data Twin { run: Run, focus: Vector = Vector {} }
 
-pub fn Twin.new(crossing: Crossing) -> Twin {
-  Twin { run: Run(Desert(Level.crossing(crossing).recipe())) }
-}
+pub fn Twin.new(crossing: Crossing) -> Twin { Twin { run: Run(crossing.desert()) } }
 
 // Holds the keys for a fifth of a second.
 pub fn hold_for_a_beat(tab: BrowserTab, controls: Controls) {

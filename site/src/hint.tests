@@ -1,9 +1,9 @@
 import random
 import test_tabs { BrowserTab, becomes_true, css, wait }
 import ./helpers { camps, figures, hold, start_crossing }
-import ./level { Level, Seed }
+import ./level { Crossing, Level, Seed }
 import ./rules/angle { degree }
-import ./rules/desert { Desert, Recipe }
+import ./rules/desert { Desert, ForkCount, Recipe }
 import ./rules/guide { Tactic }
 import ./rules/outlook { is_dead_end }
 import ./rules/runner { Controls, Pace }
@@ -11,7 +11,7 @@ import ./rules/wave { Load, Steer }
 
 // The hints that the guide is given, in order and without repeats.
 fn hints_on(level: Level, tactic: Tactic) -> List<Hint> {
-  var run = Run(Desert(level.recipe())), given = List<Hint>()
+  var run = Run(level.desert()), given = List<Hint>()
   while run.ending is none {
     if hint_for(run) is some(hint) and hint != :ease_off and given.last() != hint {
       given.push(hint)
@@ -37,7 +37,7 @@ expect hints_on(:crossing(:devils_noon), :steer_to_side_branch)[..6]
 
 test "a runner is warned in time to save themselves, whether they run too hard or not at all" {
   (pace, warning) = each((Pace.forward, Hint.ease_off), (Pace.still, Hint.climb))
-  var run = Run(Desert(Level.crossing(:first_light).recipe())), warned_ticks = 0
+  var run = Run(Crossing.first_light.desert()), warned_ticks = 0
   run.advance(Controls { pace: :forward })
   while run.ending is none {
     if hint_for(run) == warning { warned_ticks += 1 }
@@ -48,7 +48,7 @@ test "a runner is warned in time to save themselves, whether they run too hard o
 }
 
 test "a runner who gets to a dead end after the other branch has sunk isn't told to leap" {
-  var run = Run(Desert(Level.crossing(:broken_road).recipe()))
+  var run = Run(Crossing.broken_road.desert())
   while not is_dead_end(run.wave, run.runner.index) or run.runner.flight is not none {
     var controls = guide.controls(run, :topple_both)
     is_on_branch = run.wave.course.dominoes[run.runner.index].lane is :far | :near
@@ -62,7 +62,7 @@ test "a runner who gets to a dead end after the other branch has sunk isn't told
 }
 
 test "a runner who leaps onto a dead end isn't told to leap until Space would be remembered" {
-  var run = Run(Desert(Level.crossing(:broken_road).recipe()))
+  var run = Run(Crossing.broken_road.desert())
   while not is_dead_end(run.wave, run.runner.leap_target(run.wave) else 0) {
     run.advance(guide.controls(run, :steer_to_sure_branch))
   }
@@ -77,8 +77,13 @@ test "a runner who leaps onto a dead end isn't told to leap until Space would be
   expect is_dead_end(run.wave, dead_end) and run.runner.index != dead_end
 }
 
+// A wild desert that's cut short, and has no devils.
+fn calm_desert(seed: Seed, forks: ForkCount) -> Desert {
+  Desert(Recipe { ..Level.wild(seed).recipe(), forks, has_devils: false })
+}
+
 test "whoever holds the key that the fork's hint names spares every camp" (seed: Seed) {
-  var run = Run(Desert(Recipe { ..Level.wild(seed).recipe(), forks: 2, has_devils: false }))
+  var run = Run(calm_desert(seed, 2))
   var steer: Steer = 0
   while run.ending is none {
     words = hint_for(run)?.words else ""
@@ -93,7 +98,7 @@ test "it's said to be too late just when the fork is past steering and will take
   seed: Seed,
 ) {
   var rng = random.new(seed), controls = Controls {}, is_resting = false
-  var run = Run(Desert(Recipe { ..Level.wild(seed).recipe(), forks: 1, has_devils: false }))
+  var run = Run(calm_desert(seed, 1))
   fork = run.wave.course.dominoes.find_where(domino => domino.lane == :fork) else panic("no fork")
   camp = run.wave.course.camps()[0]
 
@@ -134,7 +139,7 @@ fn would_tipping_flatten(run: Run) -> Bool {
 }
 
 test "a hint to start a wave says that it flattens the camp just when it does" (seed: Seed) {
-  var run = Run(Desert(Recipe { ..Level.wild(seed).recipe(), forks: 1, has_devils: false }))
+  var run = Run(calm_desert(seed, 1))
   var landings = Set<Int>()
 
   // The runner steers clear of the camp, and a copy leaps to each domino that the ring is on.
@@ -159,14 +164,14 @@ test "a hint to start a wave says that it flattens the camp just when it does" (
 }
 
 test "past a spared camp, the hint on a standing domino is still to start a new wave" {
-  var run = Run(Desert(Level.crossing(:broken_road).recipe()))
+  var run = Run(Crossing.broken_road.desert())
   while run.runner.flight?.jump != :leap { run.advance(guide.controls(run, :spare_camps)) }
   while run.runner.flight is not none { run.advance(Controls {}) }
   expect run.camps_spared() == 2 and hint_for(run)?.words == "Hold → to start a new wave from here."
 }
 
 test "the hint to leap for the water lasts until the ring is on it, and goes once that's passed" {
-  var run = Run(Desert(Level.crossing(:broken_road).recipe()))
+  var run = Run(Crossing.broken_road.desert())
   while hint_for(run) != Hint.water { run.advance(guide.controls(run, :steer_to_sure_branch)) }
 
   water = water_across(run) else panic("there's no water")

@@ -1,7 +1,7 @@
 // The deserts on offer: six crossings from dawn to night, and a wild one for every seed.
 import ./picture/light { Hour }
 import ./rules/course { Spacing }
-import ./rules/desert { ForkCount, Recipe }
+import ./rules/desert { Desert, ForkCount, Recipe }
 
 pub table Crossing | title: Str     | hour: Hour | seed: u32 | forks: ForkCount | spacing: Spacing {
   first_light      | "First Light"  | :dawn      | 9         | 1                | 50
@@ -67,6 +67,10 @@ pub fn Level.recipe(self) -> Recipe {
     }
   }
 }
+
+pub fn Level.desert(self) -> Desert { Desert(@recipe()) }
+
+pub fn Crossing.desert(self) -> Desert { Level.crossing(self).desert() }
 
 pub fn Level.next(self) -> Level? {
   :crossing(crossing) = self else return none

@@ -10,7 +10,7 @@ import ./rules/score { Goals, Score }
 
 // Plays as a person might: they decide only five times a second, and never rest in the air.
 fn play_slowly(level: Level, tactic: Tactic = :steer_to_side_branch) -> Run {
-  var run = Run(Desert(level.recipe())), controls = Controls {}
+  var run = Run(level.desert()), controls = Controls {}
   while run.ending is none and run.tick < 36_000 {
     if run.tick % 24 == 0 { controls = human_controls(run, tactic) }
     run.advance(controls)
@@ -39,9 +39,8 @@ test "wild deserts can be crossed at a person's speed" {
 }
 
 test "the crossings bring in one trouble at a time" {
-  [first, second, third, ..] = Crossing.all.map(
-    crossing => Desert(Level.crossing(crossing).recipe())
-  ) else panic("too few crossings")
+  [first, second, third, ..] =
+    Crossing.all.map(crossing => crossing.desert()) else panic("too few crossings")
   expect first.rubble.is_empty() and first.devils.is_empty()
   expect not second.rubble.is_empty() and second.devils.is_empty()
   expect third.devils.size == 3
@@ -52,7 +51,7 @@ expect Level.crossing(:moon_run).next() is none and Level.wild(5).next() is none
 
 // Each camp's branch, and whether that has the fork's water.
 fn camps_of(level: Level) -> List<(Lane, Bool)> {
-  dominoes = copy Desert(level.recipe()).course.dominoes
+  dominoes = copy level.desert().course.dominoes
   var camps = List<(Lane, Bool)>()
   for index, domino in dominoes {
     if domino.has_camp {
@@ -83,7 +82,7 @@ test "camps alternate, and begin by the water only for an even wild seed" (level
 fn fingerprint(levels: [Level]) -> Text {
   var text = ""
   for level in levels {
-    Desert { course, rocks, rubble, devils } = Desert(level.recipe())
+    Desert { course, rocks, rubble, devils } = level.desert()
     for Domino { x, y, height, width, lane, behind, has_water, .. } in course.dominoes {
       text.add("{x} {y} {height} {width} {lane.name} {has_water} ")
       for before in behind { text.add("{before} ") }

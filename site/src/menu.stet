@@ -2,9 +2,9 @@
 import icons { Icon }
 import ./game
 import ./hud { seconds_text }
-import ./level { Crossing, Level, Seed }
+import ./level { Crossing, Seed }
 import ./records
-import ./rules/desert { Desert }
+import ./rules/desert
 import ./rules/score { Goals, most_stars }
 
 pub view Menu() {
@@ -27,7 +27,7 @@ pub view Menu() {
 }
 
 view CrossingButton(crossing: Crossing, is_suggested: Bool) {
-  live goals = Goals(Desert(Level.crossing(crossing).recipe()).course)
+  live goals = Goals(crossing.desert().course)
   live best = records.best(:crossing(crossing))
   live stars = if @best is some(best) { @goals.stars(best) } else { 0 }
 

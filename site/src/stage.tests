@@ -4,7 +4,6 @@ import ./level { Level }
 import ./picture/camera { Vector, meters }
 import ./picture/markers
 import ./picture/tiles { Tile }
-import ./rules/desert { Desert }
 import ./rules/runner { Controls }
 import ./rules/wave { Wave }
 
@@ -40,7 +39,7 @@ test "a banner flies over the first camp in full color, whatever the hour" {
   seed = each(1, 2, 3, 4, 5, 6)
   tab = open_game("/?seed={seed}")
   wait(2s)
-  wave = Wave(Desert(Level.wild(seed).recipe()).course)
+  wave = Wave(Level.wild(seed).desert().course)
   top = Tile(wave, wave.course.camps()[0]).at(0.5, 0.5, 1.0)
   pole = Camera(Vector { x: 1.35 }, 660.0, 400.0).project(top)
   expect is_purple(

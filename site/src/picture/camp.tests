@@ -1,5 +1,4 @@
 import ../level { Crossing, Level }
-import ../rules/desert { Desert }
 import ../rules/guide
 import ../rules/outlook { next_fork }
 import ../rules/run { Run }
@@ -9,7 +8,7 @@ import ./camera { Camera, followed, running_lead }
 const screens = [(320.0, 568.0), (390.0, 844.0), (568.0, 320.0), (768.0, 1024.0), (1280.0, 720.0)]
 
 fn expect_camps_in_view(level: Level) {
-  var run = Run(Desert(level.recipe())), focus = Vector {}
+  var run = Run(level.desert()), focus = Vector {}
   camps = run.wave.course.camps()
   while run.ending is none {
     run.advance(guide.controls(run, :spare_camps))
@@ -30,7 +29,7 @@ test "a camp's domino is on the screen from two dominoes before its fork" {
 }
 
 test "tents stand until their domino falls, and then collapse as the campers run clear" {
-  var wave = Wave(Desert(Level.crossing(:first_light).recipe()).course)
+  var wave = Wave(Crossing.first_light.desert().course)
   index = wave.course.camps()[0]
   wave.advance(Load { index: index + 2, weight: 1 })
   for _ in 0..300 { wave.advance(none) }

@@ -1,11 +1,10 @@
-import ../level { Crossing, Level }
-import ../rules/desert { Desert }
+import ../level { Crossing }
 import ../rules/guide { Tactic }
 import ../rules/outlook { is_dead_end }
 import ./camera { followed, running_lead }
 
 test "the ring is purple just while it's on a camp's domino that's standing" {
-  var run = Run(Desert(Level.crossing(:broken_road).recipe())), seen = Set<(Bool, Bool)>()
+  var run = Run(Crossing.broken_road.desert()), seen = Set<(Bool, Bool)>()
   tactic = each(Tactic.spare_camps, Tactic.topple_both)
   while run.ending is none {
     run.advance(guide.controls(run, tactic))
@@ -20,7 +19,7 @@ test "the ring is purple just while it's on a camp's domino that's standing" {
 }
 
 test "the ring stays on a phone's screen, and is at least 44 pixels wide" {
-  var run = Run(Desert(Level.crossing(each(Crossing.all)).recipe())), focus = Vector {}
+  var run = Run(each(Crossing.all).desert()), focus = Vector {}
   tactic = each(Tactic.spare_camps, Tactic.steer_to_sure_branch)
   while run.ending is none {
     run.advance(guide.controls(run, tactic))

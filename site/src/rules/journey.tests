@@ -1,5 +1,5 @@
 import ./desert { Recipe }
-import ../level { Crossing, Level }
+import ../level { Crossing }
 import ./guide { Tactic }
 import ./score { Goals, Score }
 
@@ -40,8 +40,6 @@ test "a runner who steps into quicksand where the branches meet hasn't reached t
   expect journey.waypoint is none
 }
 
-fn setting_out(crossing: Crossing) -> Journey { Journey(Desert(Level.crossing(crossing).recipe())) }
-
 // Follows the guide to the next waypoint, or to an ending.
 fn Journey.run_on(edit self) {
   @go_on()
@@ -57,12 +55,12 @@ fn Journey.let_go(edit self) {
 }
 
 test "there's no going back during a run, after a loss before any waypoint, or after arriving" {
-  var early = setting_out(:first_light)
+  var early = Journey(Crossing.first_light.desert())
   early.advance(Controls { pace: :forward })
   early.let_go()
   expect early.run.ending?.fate == :swallowed and not early.can_go_back()
 
-  var journey = setting_out(:first_light)
+  var journey = Journey(Crossing.first_light.desert())
   journey.run_on()
   expect journey.waypoint is not none and not journey.can_go_back()
   journey.run_on()
@@ -73,7 +71,7 @@ test "there's no going back during a run, after a loss before any waypoint, or a
 type Tries = List<List<(Controls, u8)>> where it.size <= 3
 
 test "going back gives the same moment every time, whatever was done after it" (tries: Tries) {
-  var journey = setting_out(:devils_noon)
+  var journey = Journey(Crossing.devils_noon.desert())
   journey.run_on()
   moment = journey.run.picked_up()
   for whims in tries {
@@ -93,7 +91,7 @@ test "going back gives the same moment every time, whatever was done after it" (
 }
 
 test "each waypoint replaces the one before" {
-  var journey = setting_out(:moon_run)
+  var journey = Journey(Crossing.moon_run.desert())
   meetings = List
     .filled_by(journey.run.wave.pieces.size, index => index)
     .filter(index => journey.run.wave.course.dominoes[index].behind.size == 2)
@@ -108,7 +106,7 @@ test "each waypoint replaces the one before" {
 }
 
 test "going back wins the same figures and stars as one run would have, but not Flawless" {
-  var straight = setting_out(each(Crossing.all))
+  var straight = Journey(each(Crossing.all).desert())
   straight.run_on()
   var mended = copy straight
   mended.let_go()
