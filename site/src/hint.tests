@@ -7,6 +7,7 @@ import ./rules/desert { Desert, ForkCount, Recipe }
 import ./rules/guide { Tactic }
 import ./rules/outlook { is_dead_end }
 import ./rules/runner { Controls, Pace }
+import ./rules/samples { first_fork }
 import ./rules/wave { Load, Steer }
 
 // The hints that the guide is given, in order and without repeats.
@@ -99,7 +100,7 @@ test "it's said to be too late just when the fork is past steering and will take
 ) {
   var rng = random.new(seed), controls = Controls {}, is_resting = false
   var run = Run(calm_desert(seed, 1))
-  fork = run.wave.course.dominoes.find_where(domino => domino.lane == :fork) else panic("no fork")
+  fork = first_fork(run.wave.course)
   camp = run.wave.course.camps()[0]
 
   // These are the hints from when the fork leans 22 degrees until the camp's domino falls.

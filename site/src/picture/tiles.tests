@@ -1,12 +1,13 @@
-import ../rules/course { Beside, Course, Rank, Slab }
+import ../rules/course { Rank }
 import ../rules/desert { Desert, Recipe }
 import ../rules/footing { point_on }
+import ../rules/samples { broken, first_fork, forked_course, whole }
 import ../rules/wave { Load, Steer }
 import ./camera { place }
 
 test "a domino is drawn where the rules have it, as it falls, veers and sinks" {
   var wave = Wave(Desert(Recipe { seed: 9, forks: 1 }).course)
-  fork = wave.course.dominoes.find_where(domino => domino.lane == :fork) else panic("no fork")
+  fork = first_fork(wave.course)
   for _ in 0..500 {
     wave.advance(Load { index: fork, weight: 20, steer: 1 })
     error = Tile(wave, fork).at(0.0, 0.5, 1.0) - place(point_on(wave, fork, thickness))
@@ -22,10 +23,7 @@ test "a domino is drawn where the rules have it, as it falls, veers and sinks" {
 }
 
 test "a fork is teal, and only the domino before a break is red" {
-  near = Slab { y: -3300, lane: :near }
-  whole = Rank { main: near, beside: Beside.slab(Slab { y: 3300, lane: :far }) }
-  broken = Rank { main: near, beside: :rubble(3300) }
-  wave = Wave(Course([Rank { main: Slab { width: 5000, lane: :fork } }, whole, broken, whole]))
+  wave = Wave(forked_course([whole, broken, whole]))
   expect List.filled_by(7, index => glaze_of(wave, index))
     == [:ivory, :teal, :red, :ivory, :ivory, :ivory, :ivory]
 }
@@ -37,13 +35,7 @@ test "only a camp's domino is purple" {
 }
 
 test "a fork that leaves a branch standing isn't drawn falling through it" {
-  branches = Rank {
-    spacing: 40,
-    main: Slab { y: -3300, lane: :near },
-    beside: Beside.slab(Slab { y: 3300, lane: :far }),
-  }
-
-  var wave = Wave(Course([Rank { main: Slab { width: 5000, lane: :fork } }, branches]))
+  var wave = Wave(forked_course([Rank { ..whole, spacing: 40 }]))
   wave.advance(Load { index: 1, weight: 1 })
   for _ in 0..each(20, 40) { wave.advance(Load { index: 1, weight: 0, steer: 1 }) }
   while wave.pieces[1].pose.sunk == 0 { wave.advance(none) }
@@ -81,7 +73,7 @@ test "however a fork is steered, no domino is drawn inside one that's left stand
 ) {
   var wave = Wave(Desert(Recipe { seed, forks: 1, widest_spacing: 64 }).course)
   dominoes = copy wave.course.dominoes
-  fork = dominoes.find_where(domino => domino.lane == :fork) else panic("no fork")
+  fork = first_fork(wave.course)
   wave.advance(Load { index: fork - 1, weight: 1 })
   while not wave.toppled.has(fork) { wave.advance(none) }
   for _ in 0..steering_ticks % 48 { wave.advance(Load { index: fork, weight: -60, steer }) }

@@ -1,4 +1,4 @@
-fn branches(beside: Beside) -> Rank { Rank { main: Slab { y: -3300, lane: :near }, beside } }
+import ./samples { branches, broken, forked_course, whole }
 
 test "a gap is a share of the height of the domino before it" {
   course = Course([Rank { spacing: 40, main: Slab { height: 9000 } }, Rank { spacing: 60 }])
@@ -6,15 +6,7 @@ test "a gap is a share of the height of the domino before it" {
 }
 
 test "a branch leaves the fork, skips its rubble and meets the trunk again" {
-  far = Beside.slab(Slab { y: 3300, lane: :far })
-  wide = Slab { width: 5000, lane: :fork }
-  course = Course([
-    Rank { main: wide },
-    branches(far),
-    branches(:rubble(3300)),
-    branches(far),
-    Rank { main: wide },
-  ])
+  course = forked_course([whole, broken, whole, Rank { main: Slab { width: 5000, lane: :fork } }])
   expect course.route == [0, 1, 3, 4, 6, 7]
   expect course.ahead_of(1) == [2, 3]
   expect course.ahead_of(2) == [5] and not carries(course.dominoes[2], course.dominoes[5])
@@ -43,6 +35,6 @@ test "a fork's route comes in line, unless a side branch catches what's steered 
     (Beside.rubble(3300), -1900),
     (Beside.nothing, -1900),
   )
-  course = Course([Rank { main: Slab { width: 5000, lane: :fork } }, branches(beside)])
+  course = forked_course([branches(beside)])
   expect course.dominoes[course.last()].y == y
 }

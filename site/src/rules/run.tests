@@ -1,4 +1,5 @@
-import ./course { Beside, Course, Rank, Slab }
+import ./course { Course, Rank, Slab }
+import ./samples { broken, forked_course, whole }
 import ./weight { ticks_per_second }
 
 const forward = Controls { pace: :forward }
@@ -89,11 +90,7 @@ test "an ending has the tick and the place at which the sand or the oasis was re
 
 test "a leap to a dead end that lies flat is refused before the sand could take the runner" {
   // The far branch ends with its first domino, 2, and the near one begins with 3.
-  near = Slab { y: -3300, lane: :near }
-  whole = Rank { main: near, beside: Beside.slab(Slab { y: 3300, lane: :far }) }
-  broken = Rank { main: near, beside: :rubble(3300) }
-  course = Course([Rank { main: Slab { width: 5000, lane: :fork } }, whole, broken, broken])
-  var run = Run(Desert { course }), deepest = 0
+  var run = Run(Desert { course: forked_course([whole, broken, broken]) }), deepest = 0
   while run.runner.index != 3 { run.advance(forward) }
 
   while run.wave.pieces[2].pose.sunk < 1000 {

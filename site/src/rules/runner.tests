@@ -1,16 +1,7 @@
-import ./course { Beside, Course, Rank, Slab }
+import ./course { Course, Rank, Slab }
+import ./samples { forked_row }
 
 const forward = Controls { pace: :forward }
-
-// The fork is domino 1. Its far branch is 2 and 4, and its near one is 3 and 5.
-fn forked_row() -> Wave {
-  branches = Rank {
-    main: Slab { y: -3300, lane: :near },
-    beside: Beside.slab(Slab { y: 3300, lane: :far }),
-  }
-
-  Wave(Course([Rank { main: Slab { width: 5000, lane: :fork } }, branches, branches]))
-}
 
 // Moves the runner while the dominoes stay as they are.
 fn Runner.hold(edit self, wave: Wave, controls: Controls, ticks: Int) {
@@ -18,7 +9,7 @@ fn Runner.hold(edit self, wave: Wave, controls: Controls, ticks: Int) {
 }
 
 test "the runner stops at the edge of a standing domino, and wobbles until they ease off" {
-  wave = forked_row()
+  wave = forked_row(2)
   var runner = Runner {}
   runner.hold(wave, forward, 111)
   expect runner.feet(wave) == Point { x: 0, y: 0, z: 7000 }
@@ -28,7 +19,7 @@ test "the runner stops at the edge of a standing domino, and wobbles until they 
 }
 
 test "hanging back takes the runner to the heel and no further" {
-  wave = forked_row()
+  wave = forked_row(2)
   var runner = Runner {}
   expect runner.load()?.weight == 0
   runner.hold(wave, Controls { pace: :back }, 200)
@@ -37,7 +28,7 @@ test "hanging back takes the runner to the heel and no further" {
 
 test "where a fork meets both branches, the runner takes the side that they last leaned to" {
   (steer, branch) = each((1, 2), (-1, 3), (0, 3))
-  var wave = forked_row(), runner = Runner { index: 1 }
+  var wave = forked_row(2), runner = Runner { index: 1 }
   runner.advance(wave, Controls { steer })
   while runner.index == 1 {
     runner.advance(wave, forward)
@@ -48,7 +39,7 @@ test "where a fork meets both branches, the runner takes the side that they last
 }
 
 test "a leap goes straight across, and the runner weighs nothing on the way" {
-  wave = forked_row()
+  wave = forked_row(2)
   var runner = Runner { index: 5 }
   runner.advance(wave, Controls { leap: true })
   runner.hold(wave, Controls {}, 36)
@@ -60,12 +51,12 @@ test "a leap goes straight across, and the runner weighs nothing on the way" {
 
 test "there's nowhere to leap to from the trunk" {
   var runner = Runner { index: each(0, 1) }
-  runner.advance(forked_row(), Controls { leap: true })
+  runner.advance(forked_row(2), Controls { leap: true })
   expect runner.flight is none
 }
 
 test "a leap reaches 7 m along the other branch, and no further" {
-  wave = forked_row()
+  wave = forked_row(2)
 
   // The heels of the far branch are at 8300 and 13100.
   expect [1299, 1300, 10_699, 10_701, 20_100, 20_101].map(x => leap_target(wave, 3, x))
@@ -81,7 +72,7 @@ test "a leap doesn't land at another fork, even one that's in range" {
 }
 
 test "a leap that's asked for just before landing is made on landing" {
-  wave = forked_row()
+  wave = forked_row(2)
   var runner = Runner { index: 5, flight: Flight { jump: :step, from: point_on(wave, 3, 0) } }
   runner.advance(wave, Controls { leap: true })
   runner.hold(wave, Controls {}, 26)
@@ -89,7 +80,7 @@ test "a leap that's asked for just before landing is made on landing" {
 }
 
 test "a leap that can't be made within a quarter of a second is forgotten" {
-  wave = forked_row()
+  wave = forked_row(2)
   var runner = Runner { index: 5 }
   runner.advance(wave, Controls { leap: true })
   runner.advance(wave, Controls { leap: true })
@@ -98,7 +89,7 @@ test "a leap that can't be made within a quarter of a second is forgotten" {
 }
 
 test "a branch that has sunk can't be leapt to or stepped onto" {
-  var wave = forked_row()
+  var wave = forked_row(2)
   for _ in 0..1500 { wave.advance(Load { index: 2, weight: 15 }) }
 
   expect wave.pieces[2].is_buried() and wave.pieces[4].is_buried()

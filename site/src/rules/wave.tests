@@ -1,19 +1,10 @@
-import ./course { Beside, Rank, Slab }
+import ./course { Rank }
 import ./desert { Desert, Recipe }
 import ./outline { air_between, outline }
+import ./samples { first_fork, forked_row }
 import ./weight { ticks_per_second }
 
 fn straight_row(length: Int) -> Wave { Wave(Course(List.filled(length - 1, Rank {}))) }
-
-// The fork is domino 1, and its far and near branches begin with 2 and 3.
-fn forked_row() -> Wave {
-  branches = Rank {
-    main: Slab { y: -3300, lane: :near },
-    beside: Beside.slab(Slab { y: 3300, lane: :far }),
-  }
-
-  Wave(Course([Rank { main: Slab { width: 5000, lane: :fork } }, branches]))
-}
 
 fn Wave.nudge(edit self) { @advance(Load { index: 0, weight: 1 }) }
 
@@ -60,7 +51,7 @@ test "leaning forward hurries a fall, and hanging back stalls it, by enough to m
 
 test "a fork topples the branches that it's steered into" {
   steer = each(-1, 0, 1)
-  var wave = forked_row()
+  var wave = forked_row(1)
   wave.nudge()
   wave.play(12, Load { index: 1, weight: 0, steer })
   expect wave.fallen() == [true, true, steer >= 0, steer <= 0]
@@ -81,7 +72,7 @@ test "a domino never passes through the one that it leans on" {
 
 test "a fork rests on the branch that's held back, while the other falls away" {
   held = each(2, 3)
-  var wave = forked_row()
+  var wave = forked_row(1)
   wave.nudge()
   while wave.pieces[1].pose.sunk == 0 {
     wave.advance(Load { index: held, weight: -60 })
@@ -135,7 +126,7 @@ test "after any steering, partial or reversed, a fork topples just the branches 
   rides: List<(Steer, Weight, u8)>,
 ) {
   var wave = Wave(Desert(Recipe { seed, forks: 1, widest_spacing: 64 }).course)
-  fork = wave.course.dominoes.find_where(domino => domino.lane == :fork) else panic("no fork")
+  fork = first_fork(wave.course)
   wave.advance(Load { index: fork, weight: 1 })
   for (steer, weight, ticks) in rides {
     for _ in 0..ticks % 64 { wave.advance(Load { index: fork, weight, steer }) }
@@ -158,7 +149,7 @@ test "steering can be taken back until the fork is about to land" {
     (25, 10, [true, true]),
     (25, 45, [false, true]),
   )
-  var wave = forked_row()
+  var wave = forked_row(1)
   wave.advance(Load { index: 1, weight: 1 })
   for _ in 0..away { wave.advance(Load { index: 1, weight: 0, steer: 1 }) }
   for _ in 0..back { wave.advance(Load { index: 1, weight: 0, steer: -1 }) }
