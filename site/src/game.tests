@@ -1,41 +1,12 @@
-// Going back to a waypoint, on the page. A `twin` keeps in step with it, to tell what to press.
+// Going back to a waypoint, on the page.
 import test_tabs { BrowserTab, TestColor, becomes_true, css, role, wait }
-import ./helpers {
-  camps, card, figures, hold, hold_for_a_beat, human_controls, is_lit, run_with_rests,
-  start_crossing,
-}
+import ./helpers { camps, card, figures, hold, is_lit, run_with_rests, start_crossing }
 import ./hud { seconds_text }
-import ./level { Crossing }
-import ./rules/run { Run }
 import ./rules/runner { Controls }
 import ./rules/score { tenths }
+import ./twin { Twin, sparing, unsteered }
 
 with test_tabs
-
-fn twin_of(crossing: Crossing) -> Journey { Journey(crossing.desert()) }
-
-// Plays until the next waypoint has been reached, or the run ends.
-fn run_on(tab: BrowserTab, edit twin: Journey, decide: fn(Run) -> Controls) {
-  latest = twin.waypoint?.tick
-  while twin.waypoint?.tick == latest and twin.run.ending is none {
-    controls = decide(twin.run)
-    hold_for_a_beat(tab, controls)
-    if controls != Controls {} { twin.go_on() }
-    for tick in 0..24 {
-      twin.advance(Controls { ..controls, leap: controls.leap and tick == 0 })
-    }
-  }
-}
-
-fn sparing(run: Run) -> Controls { human_controls(run, :spare_camps) }
-
-fn unsteered(run: Run) -> Controls { Controls { ..human_controls(run, :topple_both), steer: 0 } }
-
-fn let_go(tab: BrowserTab, edit twin: Journey) {
-  twin.go_on()
-  while twin.run.ending is none { twin.advance(Controls {}) }
-  expect becomes_true(10s, () => tab.is_visible("Swallowed by the sand"))
-}
 
 fn buttons(tab: BrowserTab) -> List<Text> { tab.texts(css("dialog button")) }
 
@@ -68,11 +39,11 @@ fn expect_a_fresh_start(tab: BrowserTab) {
 test "going back puts everything as it was at the waypoint, and it waits there for a key" {
   set_time_limit(600s)
   tab = start_crossing("Broken Road")
-  var twin = twin_of(:broken_road)
+  var twin = Twin(:broken_road)
   expect flags(tab) == 0
-  run_on(tab, edit twin, sparing)
+  twin.run_on(tab, sparing)
   expect flags(tab) == 1 and figures(tab)[1] == "2 of 5" and camps(tab) == "Camps 2 of 2"
-  reached = copy twin.waypoint else panic("there's no waypoint")
+  reached = copy twin.journey.waypoint else panic("there's no waypoint")
   at_waypoint = [
     "{reached.toppled()}",
     "2 of 5",
@@ -82,7 +53,7 @@ test "going back puts everything as it was at the waypoint, and it waits there f
     "Hold → to go on.",
   ]
 
-  let_go(tab, edit twin)
+  twin.let_go(tab)
   expect buttons(tab) == ["From the waypoint", "Run again", "Menu"]
   expect tab.is_focused("From the waypoint")
   tab.press("enter")
@@ -98,7 +69,7 @@ test "going back puts everything as it was at the waypoint, and it waits there f
   expect readings(tab) == at_waypoint and picture(tab) == first_picture
 
   // This collects two more drops and flattens a camp, and then doesn't leap at the break.
-  run_on(tab, edit twin, run => Controls { ..unsteered(run), leap: false })
+  twin.run_on(tab, run => Controls { ..unsteered(run), leap: false })
   wait(2s)
   expect tab.is_visible("Swallowed by the sand") and figures(tab)[1] == "4 of 5"
   expect readings(tab)[3..] == ["Camps 1 of 2", "1 drops, 1 flattened, 1 flag"]
@@ -115,9 +86,9 @@ test "going back puts everything as it was at the waypoint, and it waits there f
 // Returns a tab that shows the result.
 fn lose_after_a_waypoint() -> BrowserTab {
   tab = start_crossing()
-  var twin = twin_of(:first_light)
-  run_on(tab, edit twin, sparing)
-  let_go(tab, edit twin)
+  var twin = Twin(:first_light)
+  twin.run_on(tab, sparing)
+  twin.let_go(tab)
   tab
 }
 
@@ -243,9 +214,9 @@ test "every way of starting afresh forgets the waypoint" {
 test "a devil is where it was, however long the player waits at the waypoint" {
   set_time_limit(600s)
   tab = start_crossing("Devil’s Noon")
-  var twin = twin_of(:devils_noon), times = List<Text>()
-  run_on(tab, edit twin, sparing)
-  let_go(tab, edit twin)
+  var twin = Twin(:devils_noon), times = List<Text>()
+  twin.run_on(tab, sparing)
+  twin.let_go(tab)
   for delay in [0s, 5s] {
     tab.click("From the waypoint")
     wait(delay)
@@ -261,18 +232,18 @@ test "a devil is where it was, however long the player waits at the waypoint" {
 test "arriving after going back wins the stars for the figures at the oasis, and saves them" {
   set_time_limit(600s)
   tab = start_crossing("Broken Road")
-  var twin = twin_of(:broken_road)
-  run_on(tab, edit twin, unsteered)
+  var twin = Twin(:broken_road)
+  twin.run_on(tab, unsteered)
   first_flag = tab.attribute(css(".chart-waypoint"), "points")
-  let_go(tab, edit twin)
+  twin.let_go(tab)
   tab.click("From the waypoint")
   twin.go_back()
-  run_on(tab, edit twin, unsteered)
+  twin.run_on(tab, unsteered)
   expect flags(tab) == 1 and tab.attribute(css(".chart-waypoint"), "points") != first_flag
-  run_on(tab, edit twin, unsteered)
+  twin.run_on(tab, unsteered)
   wait(2s)
 
-  time = seconds_text(tenths(twin.run.race_ticks))
+  time = seconds_text(tenths(twin.run().race_ticks))
   expect tab.texts(css(".goals li"))
     == ["Arrived", "5 of 5 water", "{time}, par 41", "0 of 2 camps spared"]
   expect tab.count(role(:img, "Won")) == 3
@@ -284,18 +255,18 @@ test "arriving after going back wins the stars for the figures at the oasis, and
 test "four stars aren't Flawless after going back, and are again after a fresh start" {
   set_time_limit(600s)
   tab = start_crossing()
-  var twin = twin_of(:first_light)
-  run_on(tab, edit twin, sparing)
-  let_go(tab, edit twin)
+  var twin = Twin(:first_light)
+  twin.run_on(tab, sparing)
+  twin.let_go(tab)
   tab.click("From the waypoint")
   twin.go_back()
-  run_on(tab, edit twin, sparing)
+  twin.run_on(tab, sparing)
   wait(2s)
   expect tab.count(role(:img, "Won")) == 4 and not tab.has_text(css("dialog"), "Flawless")
 
   tab.click("Run again")
-  twin = twin_of(:first_light)
-  while twin.run.ending is none { run_on(tab, edit twin, sparing) }
+  twin = Twin(:first_light)
+  while twin.run().ending is none { twin.run_on(tab, sparing) }
   wait(2s)
   expect tab.texts(css(".flawless")) == ["Flawless"]
 }

@@ -1,9 +1,4 @@
 import test_tabs { BrowserTab, css, open_tab, wait }
-import ./level { Crossing }
-import ./picture/camera { Vector, followed, running_lead }
-import ./rules/guide { Tactic }
-import ./rules/run { Run }
-import ./rules/runner { Controls, wobble_limit }
 
 // A small window and few frames keep the tests quick.
 pub fn open_game(address: Str = "/") -> BrowserTab {
@@ -47,43 +42,5 @@ pub fn run_with_rests(tab: BrowserTab) {
     if tab.count(css("dialog")) > 0 { return }
     hold(tab, "right", 1500ms)
     wait(200ms)
-  }
-}
-
-// What the guide would do, but without its knack of resting in the air.
-pub fn human_controls(run: Run, tactic: Tactic) -> Controls {
-  var controls = guide.controls(run, tactic)
-  is_tired = run.runner.wobble > wobble_limit * 6 / 10
-  if controls.pace != :back {
-    controls.pace = if is_tired { :still } else { :forward }
-  }
-
-  controls
-}
-
-// This keeps in step with the page, so that a test can tell what to press and where to look.
-pub data Twin { run: Run, focus: Vector = Vector {} }
-
-pub fn Twin.new(crossing: Crossing) -> Twin { Twin { run: Run(crossing.desert()) } }
-
-// Holds the keys for a fifth of a second.
-pub fn hold_for_a_beat(tab: BrowserTab, controls: Controls) {
-  keys = [
-    ("right", controls.pace == :forward),
-    ("left", controls.pace == :back),
-    ("up", controls.steer > 0),
-    ("down", controls.steer < 0),
-  ].filter(key => key.1)
-  for (key, _) in keys { tab.key_down(key) }
-  if controls.leap { tab.press("space") }
-  wait(200ms)
-  for (key, _) in keys { tab.key_up(key) }
-}
-
-pub fn play_a_beat(tab: BrowserTab, edit twin: Twin, controls: Controls) {
-  hold_for_a_beat(tab, controls)
-  for tick in 0..24 {
-    twin.run.advance(Controls { ..controls, leap: controls.leap and tick == 0 })
-    twin.focus = followed(twin.focus, twin.run.feet(), running_lead)
   }
 }

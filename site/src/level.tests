@@ -1,18 +1,18 @@
 import codec
 import sha256 { sha256 }
-import ./helpers { human_controls }
 import ./rules/desert { Desert }
 import ./rules/domino { Domino, Lane }
 import ./rules/guide { Tactic }
 import ./rules/run { Run }
 import ./rules/runner { Controls }
 import ./rules/score { Goals, Score }
+import ./twin { human_controls, ticks_per_beat }
 
 // Plays as a person might: they decide only five times a second, and never rest in the air.
 fn play_slowly(level: Level, tactic: Tactic = :steer_to_side_branch) -> Run {
   var run = Run(level.desert()), controls = Controls {}
   while run.ending is none and run.tick < 36_000 {
-    if run.tick % 24 == 0 { controls = human_controls(run, tactic) }
+    if run.tick % ticks_per_beat == 0 { controls = human_controls(run, tactic) }
     run.advance(controls)
   }
 

@@ -1,15 +1,16 @@
 import test_tabs { BrowserTab, css, role, wait }
-import ./helpers { Twin, card, figures, human_controls, play_a_beat, start_crossing }
+import ./helpers { card, figures, start_crossing }
 import ./rules/run { Run }
 import ./rules/runner { Controls }
+import ./twin { Twin, sparing, unsteered }
 
 with test_tabs
 
 // Crosses Broken Road, and returns the hints that were shown on the way.
 fn cross(tab: BrowserTab, decide: fn(Run) -> Controls) -> List<Text> {
   var twin = Twin(:broken_road), hints = List<Text>()
-  while twin.run.ending is none {
-    play_a_beat(tab, edit twin, decide(twin.run))
+  while twin.run().ending is none {
+    twin.play_a_beat(tab, decide(twin.run()))
     hints.append(tab.texts(css(".hints p")))
   }
 
@@ -25,7 +26,7 @@ fn expect_goals(tab: BrowserTab, water: Int, spared: Int) {
 test "steering from both camps and leaping for the water is flawless" {
   set_time_limit(300s)
   tab = start_crossing("Broken Road")
-  hints = cross(tab, run => human_controls(run, :spare_camps))
+  hints = cross(tab, sparing)
   expect Set.of(hints.filter(hint => hint.contains("Camp") or hint.contains("water"))).keys() == [
     "Camp on the far branch! Keep up, and hold ↓ to steer clear.",
     "Camp on the near branch! Keep up, and hold ↑ to steer clear.",
@@ -38,17 +39,13 @@ test "steering from both camps and leaping for the water is flawless" {
 test "four stars that are gathered over two runs aren't flawless" {
   set_time_limit(600s)
   tab = start_crossing("Broken Road")
-  _ = cross(tab, run => Controls { ..human_controls(run, :topple_both), steer: 0 })
+  _ = cross(tab, unsteered)
   expect_goals(tab, 5, 0)
   expect tab.count(role(:img, "Won")) == 3
 
   // This steers near and then far, and leaps only at the break.
   tab.click("Run again")
-  _ = cross(tab, run => Controls {
-    ..human_controls(run, :spare_camps),
-    leap: human_controls(run, :topple_both).leap,
-  })
-
+  _ = cross(tab, run => Controls { ..sparing(run), leap: unsteered(run).leap })
   expect_goals(tab, 4, 2)
   expect tab.count(role(:img, "Won")) == 3 and not tab.has_text(css("dialog"), "Flawless")
   tab.click("Menu")

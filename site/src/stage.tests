@@ -1,11 +1,12 @@
 import test_tabs { BrowserTab, TestColor, css, open_blank_tab, wait }
-import ./helpers { Twin, camps, hold, human_controls, open_game, play_a_beat, start_crossing }
+import ./helpers { camps, hold, open_game, start_crossing }
 import ./level { Level }
 import ./picture/camera { Vector, meters }
 import ./picture/markers
 import ./picture/tiles { Tile }
 import ./rules/runner { Controls }
 import ./rules/wave { Wave }
+import ./twin { Twin, human_controls, sparing }
 
 with test_tabs
 
@@ -49,7 +50,7 @@ test "a banner flies over the first camp in full color, whatever the hour" {
 
 // The colors on a line across the ring's left side, from the outside in.
 fn across_the_ring(tab: BrowserTab, twin: Twin) -> List<TestColor> {
-  ring = markers.ring(Camera(twin.focus, 660.0, 400.0), twin.run) else panic("there's no ring")
+  ring = markers.ring(Camera(twin.focus, 660.0, 400.0), twin.run()) else panic("there's no ring")
   List.filled_by(
     12,
     step => tab.color_at(css("canvas"), ring.at.x - ring.size * (1.6 - 0.1 * F64(step)), ring.at.y),
@@ -63,12 +64,12 @@ test "the ring is purple on a camp, which is spared by hanging back there and no
   set_time_limit(300s)
   tab = start_crossing("Broken Road")
   var twin = Twin(:broken_road)
-  while twin.run.runner.leap_target(twin.run.wave) != 47 {
-    play_a_beat(tab, edit twin, human_controls(twin.run, :spare_camps))
+  while twin.run().runner.leap_target(twin.run().wave) != 47 {
+    twin.play_a_beat(tab, sparing(twin.run()))
   }
 
   expect across_the_ring(tab, twin).has(ring_purple)
-  play_a_beat(tab, edit twin, Controls { pace: :back, leap: true })
+  twin.play_a_beat(tab, Controls { pace: :back, leap: true })
   hold(tab, "left", 4s)
   expect camps(tab) == "Camps 2 of 2"
   hold(tab, "right", 200ms)
@@ -81,10 +82,10 @@ test "the ring shows through rock, and a devil's track is dark on the sand" {
   set_time_limit(300s)
   tab = start_crossing("Devil’s Noon")
   var twin = Twin(:devils_noon), beats_on_rock = 0
-  devil = copy twin.run.devils[0]
-  while twin.run.feet().x < devil.x - 20_000 {
-    play_a_beat(tab, edit twin, human_controls(twin.run, :topple_both))
-    if twin.run.runner.leap_target(twin.run.wave) is none { continue }
+  devil = copy twin.run().devils[0]
+  while twin.run().feet().x < devil.x - 20_000 {
+    twin.play_a_beat(tab, human_controls(twin.run(), :topple_both))
+    if twin.run().runner.leap_target(twin.run().wave) is none { continue }
     colors = across_the_ring(tab, twin)
     expect colors.has(ring_teal) or colors.has(ring_purple)
     if is_rock(colors[0]) or is_rock(colors[11]) { beats_on_rock += 1 }
@@ -104,9 +105,9 @@ test "at night a devil's track is dark in the middle, and has pale sand on both 
   set_time_limit(300s)
   tab = start_crossing("Moon Run")
   var twin = Twin(:moon_run)
-  devil = copy twin.run.devils[0]
-  while twin.run.feet().x < devil.x - 20_000 {
-    play_a_beat(tab, edit twin, human_controls(twin.run, :topple_both))
+  devil = copy twin.run().devils[0]
+  while twin.run().feet().x < devil.x - 20_000 {
+    twin.play_a_beat(tab, human_controls(twin.run(), :topple_both))
   }
 
   // These go from 3.5 m before the track's middle to 6 m past it, where the sand is plain.
