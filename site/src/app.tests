@@ -1,24 +1,27 @@
 import test_tabs { css, role, wait }
-import ./helpers { camps, card, figures, hold, run_with_rests, start_crossing }
+import ./helpers {
+  Figures, card_buttons, figures, first_figures, has_card, hold, is_lit, menu_stars, run_with_rests,
+  start_crossing,
+}
 
 with test_tabs
 
 test "nothing happens until the runner steps forward, and then the clock runs" {
   tab = start_crossing()
   hold(tab, "left", 1s)
-  expect figures(tab) == ["0", "0 of 3", "0.0 s"]
+  expect figures(tab) == first_figures
   hold(tab, each("right", "d"), 550ms)
-  expect figures(tab) == ["1", "0 of 3", "0.5 s"]
+  expect figures(tab) == Figures { ..first_figures, toppled: "1", clock: "0.5 s" }
 }
 
 test "a runner who never eases off falls, and can run again from the start" {
   tab = start_crossing()
   hold(tab, "right", 16s)
   expect tab.is_visible("Over the edge") and tab.count(css(".goals")) == 0
-  expect tab.texts(css("#tally")) == ["{figures(tab)[0]} of 43 dominoes toppled"]
+  expect tab.texts(css("#tally")) == ["{figures(tab).toppled} of 43 dominoes toppled"]
   tab.press("enter")
   wait(1s)
-  expect tab.count(role(:dialog)) == 0 and figures(tab) == ["0", "0 of 3", "0.0 s"]
+  expect not has_card(tab) and figures(tab) == first_figures
 }
 
 test "a runner who stands still is swallowed" {
@@ -27,17 +30,17 @@ test "a runner who stands still is swallowed" {
   hold(tab, "right", 200ms)
   wait(8s)
   expect tab.is_visible("Swallowed by the sand")
-  expect tab.texts(css("dialog button")) == ["Run again", "Menu"]
+  expect card_buttons(tab) == ["Run again", "Menu"]
 
   // The wave rolls on behind the result, but the count has stopped.
-  count = figures(tab)[0]
+  count = figures(tab).toppled
   wait(3s)
-  expect figures(tab)[0] == count
+  expect figures(tab).toppled == count
   expect tab.texts(css("#tally")) == ["{count} of 43 dominoes toppled"]
 
   // Nor is the camp lost, though the wave has long passed it.
   wait(12s)
-  expect tab.is_visible("1 of 1 camps spared") and camps(tab) == "Camps 1 of 1"
+  expect tab.is_visible("1 of 1 camps spared") and figures(tab).camps == "1 of 1"
   expect tab.count(css(".chart-camp")) == 1 and tab.count(css(".chart-camp.flattened")) == 0
   expect tab.stored(:local, "records") is none
 }
@@ -48,22 +51,23 @@ test "reaching the oasis shows the stars that were won, and leads to the next cr
   run_with_rests(tab)
   expect tab.is_visible("You reached the oasis")
   expect tab.texts(css(".goals li"))
-    == ["Arrived", "2 of 3 water", "{figures(tab)[2]}, par 21", "0 of 1 camps spared"]
+    == ["Arrived", "2 of 3 water", "{figures(tab).clock}, par 21", "0 of 1 camps spared"]
   expect tab.texts(css("#tally")) == ["43 of 43 dominoes toppled"]
   expect tab.count(role(:img, "Won")) == 2
     and tab.count(role(:img, "Missed")) == 2
     and tab.count(css(".flawless")) == 0
   tab.click("Next crossing")
-  expect tab.texts(css("h1")) == ["Broken Road"] and figures(tab) == ["0", "0 of 5", "0.0 s"]
+  expect tab.texts(css("h1")) == ["Broken Road"]
+    and figures(tab) == Figures { ..first_figures, water: "0 of 5", camps: "2 of 2" }
 }
 
 test "a pad works for as long as a finger is on it, even if the touch is canceled" {
   tab = start_crossing()
   tab.finger_down("Run", 10.0, 10.0)
   wait(550ms)
-  expect tab.attribute("Run", "aria-pressed") == "true" and figures(tab)[0] == "1"
+  expect is_lit(tab, "Run") and figures(tab).toppled == "1"
   if each(true, false) { tab.finger_up() } else { tab.cancel_touch() }
-  expect tab.attribute("Run", "aria-pressed") == "false"
+  expect not is_lit(tab, "Run")
 }
 
 test "someone who does what the hints say gets across a desert with broken branches" {
@@ -88,12 +92,12 @@ test "someone who does what the hints say gets across a desert with broken branc
   }
 
   expect tab.is_visible("You reached the oasis") and leaps > 0
-  expect figures(tab)[1] == "{5 - tab.count(css(".chart-water"))} of 5"
+  expect figures(tab).water == "{5 - tab.count(css(".chart-water"))} of 5"
   expect tab.is_visible(role(:img, "Map, 100% of the way"))
 
   // What's saved is what's shown, under this crossing's name.
-  [toppled, water, time] = figures(tab) else panic("there should be three figures")
-  (tenths, drops) = (time.replace(".", "").replace(" s", ""), water.cut(' ').0)
+  Figures { toppled, water, clock, .. } = figures(tab)
+  (tenths, drops) = (clock.replace(".", "").replace(" s", ""), water.cut(' ').0)
   score =
     "\"tenths\":{tenths},\"water\":{drops},\"toppled\":{toppled},\"camps\":0,\"is_flawless\":false"
   expect tab.stored(:local, "records") == `{"best":{"broken_road":{` + score + `}}}`
@@ -107,9 +111,9 @@ test "holding ↑ sends the wave down the far branch alone, where the last drop 
 
   // The near branch has 13 dominoes, and they're left standing.
   expect tab.texts(css("#tally")) == ["30 of 43 dominoes toppled"]
-  expect figures(tab)[1] == "3 of 3" and tab.count(role(:img, "Won")) == 4
+  expect figures(tab).water == "3 of 3" and tab.count(role(:img, "Won")) == 4
   expect tab.is_visible("1 of 1 camps spared") and tab.texts(css(".flawless")) == ["Flawless"]
-  expect tab.texts(css("#best")) == ["Your best: {figures(tab)[2]}, 30 toppled, Flawless"]
+  expect tab.texts(css("#best")) == ["Your best: {figures(tab).clock}, 30 toppled, Flawless"]
 
   // This is the tallest result, and its buttons still fit on a phone that's on its side.
   tab.resize(568, 320)
@@ -117,7 +121,7 @@ test "holding ↑ sends the wave down the far branch alone, where the last drop 
   expect button.y + button.height <= dialog.y + dialog.height
     and tab.bounding_box(css("dialog .eyebrow")).y >= dialog.y
   tab.reload()
-  expect card(tab, "First Light") == "4 of 4 stars, Flawless"
+  expect menu_stars(tab, "First Light") == "4 of 4 stars, Flawless"
 }
 
 test "the count and the map lose a camp as the camp's domino starts to fall" {
@@ -130,10 +134,10 @@ test "the count and the map lose a camp as the camp's domino starts to fall" {
   for tenth in 0..100 {
     if tenth % 17 == 0 { tab.key_down("right") } else if tenth % 17 == 15 { tab.key_up("right") }
     wait(100ms)
-    toppled = figures(tab)[0].to_int() else panic("the count isn't a number")
-    expect camps(tab) == if toppled < 11 { "Camps 1 of 1" } else { "Camps 0 of 1" }
+    toppled = figures(tab).toppled.to_int() else panic("the count isn't a number")
+    expect figures(tab).camps == if toppled < 11 { "1 of 1" } else { "0 of 1" }
     expect tab.count(css(".chart-camp.flattened")) == if toppled < 11 { 0 } else { 1 }
   }
 
-  expect camps(tab) == "Camps 0 of 1"
+  expect figures(tab).camps == "0 of 1"
 }

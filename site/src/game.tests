@@ -1,6 +1,9 @@
 // Going back to a waypoint, on the page.
 import test_tabs { BrowserTab, TestColor, becomes_true, css, role, wait }
-import ./helpers { camps, card, figures, hold, is_lit, run_with_rests, start_crossing }
+import ./helpers {
+  Figures, card_buttons, figures, hold, is_lit, is_on_menu, is_paused, menu_stars, run_with_rests,
+  shown_hint, start_crossing,
+}
 import ./hud { seconds_text }
 import ./rules/runner { Controls }
 import ./rules/score { tenths }
@@ -8,16 +11,18 @@ import ./twin { Twin, sparing, unsteered }
 
 with test_tabs
 
-fn buttons(tab: BrowserTab) -> List<Text> { tab.texts(css("dialog button")) }
-
 fn flags(tab: BrowserTab) -> Int { tab.count(css(".chart-waypoint")) }
 
-// The figures, the hint, and what's on the map.
-fn readings(tab: BrowserTab) -> List<Text> {
+// The figures, what's on the map, and the hint.
+data Readings { figures: Figures, map: Text, hint: Text }
+
+fn readings(tab: BrowserTab) -> Readings {
   (drops, flattened) = (tab.count(css(".chart-water")), tab.count(css(".chart-camp.flattened")))
-  figures(tab)
-    + [camps(tab), "{drops} drops, {flattened} flattened, {flags(tab)} flag"]
-    + tab.texts(css(".hints p"))
+  Readings {
+    figures: figures(tab),
+    map: "{drops} drops, {flattened} flattened, {flags(tab)} flag",
+    hint: shown_hint(tab),
+  }
 }
 
 fn picture(tab: BrowserTab) -> List<TestColor> {
@@ -28,12 +33,12 @@ fn picture(tab: BrowserTab) -> List<TestColor> {
 }
 
 fn expect_a_fresh_start(tab: BrowserTab) {
-  expect figures(tab)[0] == "0" and figures(tab)[2] == "0.0 s" and flags(tab) == 0
+  expect figures(tab).toppled == "0" and figures(tab).clock == "0.0 s" and flags(tab) == 0
   expect tab.is_visible(role(:img, "Map, 0% of the way"))
   expect tab.is_visible("Hold → to tip the first domino, and run with the wave.")
   hold(tab, "right", 200ms)
   expect becomes_true(10s, () => tab.is_visible("Swallowed by the sand"))
-  expect buttons(tab) == ["Run again", "Menu"]
+  expect card_buttons(tab) == ["Run again", "Menu"]
 }
 
 test "going back puts everything as it was at the waypoint, and it waits there for a key" {
@@ -42,19 +47,21 @@ test "going back puts everything as it was at the waypoint, and it waits there f
   var twin = Twin(:broken_road)
   expect flags(tab) == 0
   twin.run_on(tab, sparing)
-  expect flags(tab) == 1 and figures(tab)[1] == "2 of 5" and camps(tab) == "Camps 2 of 2"
+  expect flags(tab) == 1 and figures(tab).water == "2 of 5" and figures(tab).camps == "2 of 2"
   reached = copy twin.journey.waypoint else panic("there's no waypoint")
-  at_waypoint = [
-    "{reached.toppled()}",
-    "2 of 5",
-    seconds_text(tenths(reached.race_ticks)),
-    "Camps 2 of 2",
-    "3 drops, 0 flattened, 1 flag",
-    "Hold → to go on.",
-  ]
+  at_waypoint = Readings {
+    figures: Figures {
+      toppled: "{reached.toppled()}",
+      water: "2 of 5",
+      camps: "2 of 2",
+      clock: seconds_text(tenths(reached.race_ticks)),
+    },
+    map: "3 drops, 0 flattened, 1 flag",
+    hint: "Hold → to go on.",
+  }
 
   twin.let_go(tab)
-  expect buttons(tab) == ["From the waypoint", "Run again", "Menu"]
+  expect card_buttons(tab) == ["From the waypoint", "Run again", "Menu"]
   expect tab.is_focused("From the waypoint")
   tab.press("enter")
   twin.go_back()
@@ -63,7 +70,7 @@ test "going back puts everything as it was at the waypoint, and it waits there f
   expect readings(tab) == at_waypoint
   wait(10s)
   tab.press("p")
-  expect tab.is_visible(role(:dialog, "Paused"))
+  expect is_paused(tab)
   tab.click("Resume")
   wait(1s)
   expect readings(tab) == at_waypoint and picture(tab) == first_picture
@@ -71,8 +78,9 @@ test "going back puts everything as it was at the waypoint, and it waits there f
   // This collects two more drops and flattens a camp, and then doesn't leap at the break.
   twin.run_on(tab, run => Controls { ..unsteered(run), leap: false })
   wait(2s)
-  expect tab.is_visible("Swallowed by the sand") and figures(tab)[1] == "4 of 5"
-  expect readings(tab)[3..] == ["Camps 1 of 2", "1 drops, 1 flattened, 1 flag"]
+  expect tab.is_visible("Swallowed by the sand") and figures(tab).water == "4 of 5"
+  expect figures(tab).camps == "1 of 2" and readings(tab).map == "1 drops, 1 flattened, 1 flag"
+  expect shown_hint(tab) == ""
   expect picture(tab) != first_picture
   tab.press("space")
   wait(1s)
@@ -107,7 +115,7 @@ test "any key or pad for playing sets the run going, but not one that was alread
 
     if control == "Run" { tab.click(control) } else { tab.press(control) }
     wait(300ms)
-    expect figures(tab)[2] != waiting[2] and not tab.is_visible("Hold → to go on.")
+    expect figures(tab).clock != waiting.figures.clock and not tab.is_visible("Hold → to go on.")
     expect becomes_true(10s, () => tab.is_visible("From the waypoint"))
   }
 }
@@ -133,7 +141,9 @@ test "a wait at the waypoint ends with a pause only if a new key for moving is s
   tab.press("p")
   tab.key_repeat("d")
   wait(500ms)
-  expect figures(tab)[2] != waiting[2] and is_lit(tab, "Steer far") and not is_lit(tab, "Run")
+  expect figures(tab).clock != waiting.figures.clock
+    and is_lit(tab, "Steer far")
+    and not is_lit(tab, "Run")
 }
 
 test "Escape does nothing while the result offers to go back" {
@@ -142,7 +152,7 @@ test "Escape does nothing while the result offers to go back" {
   for _ in 0..3 {
     tab.press("escape")
     wait(1s)
-    expect buttons(tab) == ["From the waypoint", "Run again", "Menu"]
+    expect card_buttons(tab) == ["From the waypoint", "Run again", "Menu"]
   }
 
   expect tab.is_focused("From the waypoint")
@@ -178,7 +188,7 @@ test "on any other result, Escape opens the menu" {
   headline = if has_arrived { "You reached the oasis" } else { "Swallowed by the sand" }
   expect becomes_true(10s, () => tab.is_visible(headline))
   tab.press("escape")
-  expect tab.count(css(".menu")) == 1
+  expect is_on_menu(tab)
 }
 
 test "every way of starting afresh forgets the waypoint" {
@@ -223,7 +233,7 @@ test "a devil is where it was, however long the player waits at the waypoint" {
     hold(tab, "left", 2800ms)
     run_with_rests(tab)
     expect tab.is_visible("Blown away")
-    times.push(figures(tab)[2])
+    times.push(figures(tab).clock)
   }
 
   expect times[0] == times[1]
@@ -247,9 +257,9 @@ test "arriving after going back wins the stars for the figures at the oasis, and
   expect tab.texts(css(".goals li"))
     == ["Arrived", "5 of 5 water", "{time}, par 41", "0 of 2 camps spared"]
   expect tab.count(role(:img, "Won")) == 3
-  expect buttons(tab) == ["Next crossing", "Run again", "Menu"]
+  expect card_buttons(tab) == ["Next crossing", "Run again", "Menu"]
   tab.click("Menu")
-  expect card(tab, "Broken Road") == "3 of 4 stars" and tab.is_visible("Best {time}")
+  expect menu_stars(tab, "Broken Road") == "3 of 4 stars" and tab.is_visible("Best {time}")
 }
 
 test "four stars aren't Flawless after going back, and are again after a fresh start" {

@@ -1,6 +1,6 @@
 import random
-import test_tabs { BrowserTab, becomes_true, css, wait }
-import ./helpers { camps, figures, hold, start_crossing }
+import test_tabs { BrowserTab, wait }
+import ./helpers { figures, hold, shown_hint, start_crossing, wait_for_clock }
 import ./level { Crossing, Level, Seed }
 import ./rules/angle { degree }
 import ./rules/desert { Desert, ForkCount, Recipe }
@@ -189,13 +189,6 @@ test "the hint to leap for the water lasts until the ring is on it, and goes onc
   expect hint_for(run) is none | some(:ease_off)
 }
 
-fn shown(tab: BrowserTab) -> Text { tab.texts(css(".hints p")).join("") }
-
-fn shown_at(tab: BrowserTab, time: Str) -> Text {
-  expect becomes_true(5s, () => figures(tab)[2] == time)
-  shown(tab)
-}
-
 fn near_first_fork() -> BrowserTab {
   tab = start_crossing()
   tab.key_down("up")
@@ -209,12 +202,15 @@ test "a runner who rests before a fork is told to keep up, and then that it's to
     with test_tabs {
   set_time_limit(120s)
   tab = near_first_fork()
-  expect shown(tab) == "Camp on the near branch! Keep up, and hold ↑ to steer clear."
+  expect shown_hint(tab) == "Camp on the near branch! Keep up, and hold ↑ to steer clear."
   wait(500ms)
   tab.key_down("right")
-  expect shown_at(tab, "6.3 s") == "Too late to steer clear."
-  expect shown_at(tab, "6.9 s") == "Too late to steer clear."
-  expect shown_at(tab, "7.2 s") == "" and camps(tab) == "Camps 0 of 1"
+  wait_for_clock(tab, "6.3 s")
+  expect shown_hint(tab) == "Too late to steer clear."
+  wait_for_clock(tab, "6.9 s")
+  expect shown_hint(tab) == "Too late to steer clear."
+  wait_for_clock(tab, "7.2 s")
+  expect shown_hint(tab) == "" and figures(tab).camps == "0 of 1"
 }
 
 test "a runner who keeps up and steers is never told that it's too late" with test_tabs {
@@ -223,10 +219,10 @@ test "a runner who keeps up and steers is never told that it's too late" with te
   tab.key_down("right")
   for _ in 0..24 {
     wait(100ms)
-    expect not shown(tab).contains("Too late")
+    expect not shown_hint(tab).contains("Too late")
   }
 
-  expect figures(tab)[2] == "7.7 s" and camps(tab) == "Camps 1 of 1"
+  expect figures(tab).clock == "7.7 s" and figures(tab).camps == "1 of 1"
 }
 
 test "on a camp's domino, the hint says what a new wave would do" with test_tabs {
@@ -240,15 +236,15 @@ test "on a camp's domino, the hint says what a new wave would do" with test_tabs
   hold(tab, "right", 300ms)
   tab.press("space")
   wait(1s)
-  expect shown(tab) == "A new wave here would flatten the camp. Leap back!"
+  expect shown_hint(tab) == "A new wave here would flatten the camp. Leap back!"
   if each(true, false) {
     tab.press("space")
     hold(tab, "right", 2s)
-    expect figures(tab)[1] == "2 of 5" and camps(tab) == "Camps 2 of 2"
+    expect figures(tab).water == "2 of 5" and figures(tab).camps == "2 of 2"
   } else {
     wait(10s)
-    expect shown(tab) == "A new wave here will flatten the camp. Hold → to go on."
+    expect shown_hint(tab) == "A new wave here will flatten the camp. Hold → to go on."
     hold(tab, "right", 200ms)
-    expect camps(tab) == "Camps 1 of 2"
+    expect figures(tab).camps == "1 of 2"
   }
 }

@@ -23,7 +23,7 @@ pub view Hud() {
     <dl>
       <div><dt>"Toppled"</dt><dd>"{@toppled}"</dd></div>
       <div><dt>"Water"</dt><dd>"{@water} of {game.goals.water}"</dd></div>
-      <div id="camps"><dt>"Camps"</dt><dd>"{@camps} of {game.goals.camps}"</dd></div>
+      <div><dt>"Camps"</dt><dd>"{@camps} of {game.goals.camps}"</dd></div>
       <div><dt>"Par {game.goals.par_seconds} s"</dt><dd>{@time}</dd></div>
     </dl>
     <div class="hud-buttons">

@@ -1,5 +1,5 @@
-import test_tabs { BrowserTab, css, open_blank_tab, role, wait }
-import ./helpers { is_lit }
+import test_tabs { BrowserTab, css, open_blank_tab, wait }
+import ./helpers { is_lit, is_paused, lit_pads }
 
 with test_tabs
 
@@ -18,8 +18,6 @@ fn tap_with(tab: BrowserTab, finger: Int, target: Str) {
   tab.finger_down(target, 20.0, 20.0, finger: finger)
   tab.finger_up(finger: finger)
 }
-
-fn is_paused(tab: BrowserTab) -> Bool { tab.is_visible(role(:dialog, "Paused")) }
 
 test "Mute and Pause act once for each tap, with or without a finger on the Run pad" {
   set_time_limit(120s)
@@ -77,7 +75,7 @@ test "each button over a run acts once for a tap, wherever another finger is and
       expect is_paused(tab)
       tab.tap("Resume")
       wait(600ms)
-      expect not is_paused(tab) and tab.count(css(`.pad[aria-pressed="true"]`)) == 0
+      expect not is_paused(tab) and lit_pads(tab).is_empty()
     }
   }
 }

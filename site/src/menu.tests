@@ -1,5 +1,8 @@
 import test_tabs { css, role, wait }
-import ./helpers { card, figures, hold, open_game, run_with_rests, start_crossing }
+import ./helpers {
+  Figures, figures, first_figures, hold, menu_captions, menu_stars, open_game, run_with_rests,
+  start_crossing,
+}
 
 with test_tabs
 
@@ -10,7 +13,7 @@ test "Enter starts the first crossing afresh, whatever the guide was doing" {
   wait(3s)
   tab.press("enter")
   wait(1s)
-  expect tab.texts(css("h1")) == ["First Light"] and figures(tab) == ["0", "0 of 3", "0.0 s"]
+  expect tab.texts(css("h1")) == ["First Light"] and figures(tab) == first_figures
 }
 
 test "the guide's crossing isn't saved as the player's" {
@@ -24,14 +27,14 @@ test "an arrival is remembered after a reload, and a failure changes nothing" {
   set_time_limit(120s)
   tab = start_crossing()
   run_with_rests(tab)
-  time = figures(tab)[2]
+  time = figures(tab).clock
   expect tab.texts(css("#best")) == ["Your best: {time}, 43 toppled"]
   tab.click("Run again")
   hold(tab, "right", 200ms)
   wait(8s)
   expect tab.texts(css("#best")) == ["Your best: {time}, 43 toppled"]
   tab.reload()
-  expect tab.texts(css(".crossing small"))[..3] == ["Best {time}", "Start here", "3 forks"]
+  expect menu_captions(tab)[..3] == ["Best {time}", "Start here", "3 forks"]
   expect tab.count(role(:img, "2 of 4 stars")) == 1 and tab.is_focused("Broken Road")
   expect tab.count(css(".star.won")) == 2
 }
@@ -51,7 +54,7 @@ test "a record from before there were camps keeps its figures and stars, and isn
   tab = open_game()
   tab.store(:local, "records", `{"best":{"first_light":{"tenths":189,"water":3,"toppled":43}}}`)
   tab.reload()
-  expect tab.is_visible("Best 18.9 s") and card(tab, "First Light") == "3 of 4 stars"
+  expect tab.is_visible("Best 18.9 s") and menu_stars(tab, "First Light") == "3 of 4 stars"
   expect tab.count(css(".star.won")) == 3 and tab.count(css(".star")) == 24
 }
 
@@ -70,16 +73,16 @@ test "a damaged record counts as none for its own desert alone, until an arrival
     `{"best":{"first_light":` + damaged + `,"broken_road":` + flawless + `}}`,
   )
   tab.reload()
-  expect tab.texts(css(".crossing small"))[..2] == ["Start here", "Best 38.0 s"]
-  expect card(tab, "First Light") == "0 of 4 stars"
-  expect card(tab, "Broken Road") == "4 of 4 stars, Flawless"
+  expect menu_captions(tab)[..2] == ["Start here", "Best 38.0 s"]
+  expect menu_stars(tab, "First Light") == "0 of 4 stars"
+  expect menu_stars(tab, "Broken Road") == "4 of 4 stars, Flawless"
 
   tab.click("First Light")
   run_with_rests(tab)
   tab.reload()
-  expect tab.texts(css(".crossing small"))[..2] == ["Best 19.4 s", "Best 38.0 s"]
-  expect card(tab, "First Light") == "2 of 4 stars"
-  expect card(tab, "Broken Road") == "4 of 4 stars, Flawless"
+  expect menu_captions(tab)[..2] == ["Best 19.4 s", "Best 38.0 s"]
+  expect menu_stars(tab, "First Light") == "2 of 4 stars"
+  expect menu_stars(tab, "Broken Road") == "4 of 4 stars, Flawless"
 }
 
 test "the menu fits across a phone, with four stars and Flawless on its cards" {
@@ -106,7 +109,7 @@ test "a run with two stars takes nothing from a flawless record" {
   expect tab.count(role(:img, "Won")) == 2 and tab.count(css(".flawless")) == 0
   expect tab.texts(css("#best")) == ["Your best: 15.0 s, 43 toppled, Flawless"]
   tab.click("Menu")
-  expect card(tab, "First Light") == "4 of 4 stars, Flawless"
+  expect menu_stars(tab, "First Light") == "4 of 4 stars, Flawless"
 }
 
 test "a wild desert has an address that opens it again" {
@@ -117,7 +120,8 @@ test "a wild desert has an address that opens it again" {
   linked = open_game("/?seed=4021")
   expect linked.texts(css("h1")) == ["Wild desert 4021"]
   expect linked.attribute(css(".chart path"), "d") == tab.attribute(css(".chart path"), "d")
-  expect linked.is_visible("Par 61 s") and figures(linked) == ["0", "0 of 7", "0.0 s"]
+  expect linked.is_visible("Par 61 s")
+    and figures(linked) == Figures { ..first_figures, water: "0 of 7", camps: "3 of 3" }
 }
 
 test "each wild desert shows its own record, or none" {
@@ -136,7 +140,7 @@ test "each wild desert shows its own record, or none" {
   )
   hold(tab, "right", 200ms)
   wait(8s)
-  expect tab.texts(css("#tally")) == ["{figures(tab)[0]} of {dominoes} dominoes toppled"]
+  expect tab.texts(css("#tally")) == ["{figures(tab).toppled} of {dominoes} dominoes toppled"]
   expect tab.texts(css("#best")).join("") == best
 }
 

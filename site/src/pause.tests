@@ -1,6 +1,9 @@
 import random
-import test_tabs { BrowserTab, becomes_true, css, role, wait }
-import ./helpers { figures, hold, is_lit, open_game, start_crossing }
+import test_tabs { BrowserTab, becomes_true, css, wait }
+import ./helpers {
+  Figures, figures, first_figures, has_card, hold, is_lit, is_on_menu, is_paused, lit_pads,
+  open_game, start_crossing, wait_for_clock,
+}
 
 with test_tabs
 
@@ -10,10 +13,11 @@ test "a pause stops the clock and the wave, and the same key resumes" {
   hold(tab, "right", 550ms)
   tab.press(key)
   wait(10s)
-  expect tab.is_visible(role(:dialog, "Paused")) and figures(tab) == ["1", "0 of 3", "0.5 s"]
+  expect is_paused(tab)
+    and figures(tab) == Figures { ..first_figures, toppled: "1", clock: "0.5 s" }
   tab.press(key)
   wait(1s)
-  expect tab.count(role(:dialog)) == 0 and figures(tab)[0] == "2"
+  expect not has_card(tab) and figures(tab).toppled == "2"
 }
 
 test "a key that's let go during a pause isn't still held afterward" {
@@ -25,7 +29,9 @@ test "a key that's let go during a pause isn't still held afterward" {
   tab.click("Pause")
   tab.key_up("right")
   end_pause(tab, each(Exit.button, :p))
-  expect not is_lit(tab, "Run") and water_at(tab, "4.5 s") == "0 of 3"
+  expect not is_lit(tab, "Run")
+  wait_for_clock(tab, "4.5 s")
+  expect figures(tab).water == "0 of 3"
 }
 
 // The ways to end a pause. Space presses Resume, which has the focus.
@@ -33,12 +39,7 @@ type Exit = p | escape | space | button
 
 fn end_pause(tab: BrowserTab, exit: Exit) {
   if exit == :button { tab.click("Resume") } else { tab.press(exit.name) }
-  expect tab.count(role(:dialog)) == 0
-}
-
-fn water_at(tab: BrowserTab, time: Str) -> Text {
-  expect becomes_true(5s, () => figures(tab)[2] == time)
-  figures(tab)[1]
+  expect not has_card(tab)
 }
 
 test "a key that's down as a pause ends acts at once" {
@@ -55,7 +56,9 @@ test "a key that's down as a pause ends acts at once" {
   }
 
   end_pause(tab, exit)
-  expect is_lit(tab, "Run") and water_at(tab, "4.0 s") == "1 of 3"
+  expect is_lit(tab, "Run")
+  wait_for_clock(tab, "4.0 s")
+  expect figures(tab).water == "1 of 3"
 }
 
 table Key | pad: Str {
@@ -75,7 +78,7 @@ test "whatever pauses there have been, the keys that act are those that are down
   tab = start_crossing()
 
   // A key stops being heard when it's let go, or when the player leaves the window.
-  var rng = random.new(seed), down = List<Key>(), heard = List<Key>(), is_paused = false
+  var rng = random.new(seed), down = List<Key>(), heard = List<Key>(), is_in_pause = false
   for _ in 0..60 {
     key = Key.all[rng.below(Key.all.size)]
     match rng.below(12) {
@@ -83,11 +86,11 @@ test "whatever pauses there have been, the keys that act are those that are down
         tab.hide()
         tab.show()
         heard.clear()
-        is_paused = true
+        is_in_pause = true
       }
       1..=4 => {
-        if is_paused { end_pause(tab, Exit.all[rng.below(4)]) } else { tab.press("p") }
-        is_paused = not is_paused
+        if is_in_pause { end_pause(tab, Exit.all[rng.below(4)]) } else { tab.press("p") }
+        is_in_pause = not is_in_pause
       }
       5..=6 => if down.last() is some(latest) { tab.key_repeat(latest.name) }
       else => if down.has(key) {
@@ -101,9 +104,8 @@ test "whatever pauses there have been, the keys that act are those that are down
       }
     }
 
-    if not is_paused {
-      expect Set.of(tab.texts(css(`.pad[aria-pressed="true"]`)))
-        == Set.of(heard.map(held => Text(held.pad)))
+    if not is_in_pause {
+      expect Set.of(lit_pads(tab)) == Set.of(heard.map(held => Text(held.pad)))
     }
   }
 }
@@ -119,7 +121,7 @@ test "of two opposite keys, the later still wins after a pause" {
   if is_pressed_in_pause { tab.key_down(later) }
   tab.press("p")
   wait(500ms)
-  expect figures(tab)[0] == toppled
+  expect figures(tab).toppled == toppled
 }
 
 // How far across the map the runner is, where the far side is negative.
@@ -166,7 +168,7 @@ test "Space is for leaping, even when the Pause button has the focus" {
   tab.click("Pause")
   tab.click("Resume")
   tab.press("space")
-  expect tab.count(role(:dialog)) == 0
+  expect not has_card(tab)
 }
 
 test "leaving the tab pauses a run" {
@@ -175,7 +177,7 @@ test "leaving the tab pauses a run" {
   tab.hide()
   wait(5s)
   tab.show()
-  expect tab.is_visible(role(:dialog, "Paused")) and figures(tab)[2] == "0.5 s"
+  expect is_paused(tab) and figures(tab).clock == "0.5 s"
 }
 
 test "R starts again from a run, a pause or a result" {
@@ -189,14 +191,14 @@ test "R starts again from a run, a pause or a result" {
 
   tab.press("r")
   wait(500ms)
-  expect tab.count(role(:dialog)) == 0 and figures(tab) == ["0", "0 of 3", "0.0 s"]
+  expect not has_card(tab) and figures(tab) == first_figures
 }
 
 test "there's nothing to pause or restart on the menu, and no pause over a result" {
   tab = open_game()
   tab.press("p")
   tab.press("r")
-  expect tab.count(css(".menu")) == 1 and tab.count(role(:dialog)) == 0
+  expect is_on_menu(tab) and not has_card(tab)
   tab.click("First Light")
   hold(tab, "right", 200ms)
   wait(8s)
@@ -214,9 +216,9 @@ test "the sound stays off after a reload, until M turns it on" {
   tab.click("Mute")
   tab.reload()
   tab.click("First Light")
-  expect tab.attribute("Mute", "aria-pressed") == "true"
+  expect is_lit(tab, "Mute")
   tab.press("m")
-  expect tab.attribute("Mute", "aria-pressed") == "false"
+  expect not is_lit(tab, "Mute")
 }
 
 test "holding Escape leaves the game paused" {
@@ -226,7 +228,7 @@ test "holding Escape leaves the game paused" {
   wait(500ms)
   tab.key_repeat("escape")
   wait(2s)
-  expect tab.is_visible(role(:dialog, "Paused")) and figures(tab)[2] == "0.5 s"
+  expect is_paused(tab) and figures(tab).clock == "0.5 s"
 }
 
 test "Space that's still held from a last try at a leap doesn't dismiss the result" {

@@ -1,5 +1,5 @@
 import test_tabs { css }
-import ./helpers { card, open_game }
+import ./helpers { menu_captions, menu_stars, open_game }
 import ./level { Crossing }
 
 with test_tabs
@@ -35,9 +35,9 @@ test "whichever record is damaged, and however, it's the only one that doesn't s
       crossing => "\"{crossing.name}\":{if crossing == victim { damaged[..] } else { sound }}"
     )
     tab.store(:local, "records", `{"best":{` + members.join(",") + `}}`)
-    expect tab.texts(css(".crossing small")) == Crossing.all.map(
+    expect menu_captions(tab) == Crossing.all.map(
       crossing => Text(if crossing == victim { "Start here" } else { "Best 38.0 s" })
     )
-    expect card(tab, victim.title) == "0 of 4 stars" and tab.count(css(".flawless")) == 5
+    expect menu_stars(tab, victim.title) == "0 of 4 stars" and tab.count(css(".flawless")) == 5
   }
 }

@@ -1,5 +1,5 @@
 import test_tabs { BrowserTab, css, role, wait }
-import ./helpers { card, figures, start_crossing }
+import ./helpers { figures, hold, menu_stars, shown_hint, start_crossing }
 import ./rules/run { Run }
 import ./rules/runner { Controls }
 import ./twin { Twin, sparing, unsteered }
@@ -11,7 +11,7 @@ fn cross(tab: BrowserTab, decide: fn(Run) -> Controls) -> List<Text> {
   var twin = Twin(:broken_road), hints = List<Text>()
   while twin.run().ending is none {
     twin.play_a_beat(tab, decide(twin.run()))
-    hints.append(tab.texts(css(".hints p")))
+    hints.push(shown_hint(tab))
   }
 
   wait(2s)
@@ -19,8 +19,12 @@ fn cross(tab: BrowserTab, decide: fn(Run) -> Controls) -> List<Text> {
 }
 
 fn expect_goals(tab: BrowserTab, water: Int, spared: Int) {
-  expect tab.texts(css(".goals li"))
-    == ["Arrived", "{water} of 5 water", "{figures(tab)[2]}, par 41", "{spared} of 2 camps spared"]
+  expect tab.texts(css(".goals li")) == [
+    "Arrived",
+    "{water} of 5 water",
+    "{figures(tab).clock}, par 41",
+    "{spared} of 2 camps spared",
+  ]
 }
 
 test "steering from both camps and leaping for the water is flawless" {
@@ -49,5 +53,5 @@ test "four stars that are gathered over two runs aren't flawless" {
   expect_goals(tab, 4, 2)
   expect tab.count(role(:img, "Won")) == 3 and not tab.has_text(css("dialog"), "Flawless")
   tab.click("Menu")
-  expect card(tab, "Broken Road") == "4 of 4 stars"
+  expect menu_stars(tab, "Broken Road") == "4 of 4 stars"
 }

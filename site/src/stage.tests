@@ -1,5 +1,5 @@
 import test_tabs { BrowserTab, TestColor, css, open_blank_tab, wait }
-import ./helpers { camps, hold, open_game, start_crossing }
+import ./helpers { figures, hold, open_game, start_crossing }
 import ./level { Level }
 import ./picture/camera { Vector, meters }
 import ./picture/markers
@@ -71,9 +71,9 @@ test "the ring is purple on a camp, which is spared by hanging back there and no
   expect across_the_ring(tab, twin).has(ring_purple)
   twin.play_a_beat(tab, Controls { pace: :back, leap: true })
   hold(tab, "left", 4s)
-  expect camps(tab) == "Camps 2 of 2"
+  expect figures(tab).camps == "2 of 2"
   hold(tab, "right", 200ms)
-  expect camps(tab) == "Camps 1 of 2"
+  expect figures(tab).camps == "1 of 2"
 }
 
 fn is_rock(color: TestColor) -> Bool { color.r < 190 and color.r > color.g + 25 > color.b + 35 }

@@ -23,7 +23,9 @@ pub fn human_controls(run: Run, tactic: Tactic) -> Controls {
 
 pub fn sparing(run: Run) -> Controls { human_controls(run, :spare_camps) }
 
-pub fn unsteered(run: Run) -> Controls { Controls { ..human_controls(run, :topple_both), steer: 0 } }
+pub fn unsteered(run: Run) -> Controls {
+  Controls { ..human_controls(run, :topple_both), steer: 0 }
+}
 
 pub data Twin { journey: Journey, focus: Vector = Vector {} }
 
