@@ -3,6 +3,8 @@ import ./helpers {
   Figures, card_buttons, figures, first_figures, has_card, hold, is_lit, menu_stars, run_with_rests,
   start_crossing,
 }
+import ./records { record, saved_text }
+import ./rules/score { Score }
 
 with test_tabs
 
@@ -70,6 +72,8 @@ test "a pad works for as long as a finger is on it, even if the touch is cancele
   expect not is_lit(tab, "Run")
 }
 
+fn first_number(figure: Str) -> Int { figure.cut(' ').0.to_int() else panic("that isn't a number") }
+
 test "someone who does what the hints say gets across a desert with broken branches" {
   set_time_limit(300s)
   tab = start_crossing("Broken Road")
@@ -96,11 +100,15 @@ test "someone who does what the hints say gets across a desert with broken branc
   expect tab.is_visible(role(:img, "Map, 100% of the way"))
 
   // What's saved is what's shown, under this crossing's name.
-  Figures { toppled, water, clock, .. } = figures(tab)
-  (tenths, drops) = (clock.replace(".", "").replace(" s", ""), water.cut(' ').0)
-  score =
-    "\"tenths\":{tenths},\"water\":{drops},\"toppled\":{toppled},\"camps\":0,\"is_flawless\":false"
-  expect tab.stored(:local, "records") == `{"best":{"broken_road":{` + score + `}}}`
+  shown = figures(tab)
+  score = Score {
+    tenths: first_number(shown.clock.replace(".", "")),
+    water: first_number(shown.water),
+    toppled: first_number(shown.toppled),
+    camps: 0,
+  }
+
+  expect tab.stored(:local, "records") == saved_text([("broken_road", record(score))])
 }
 
 test "holding ↑ sends the wave down the far branch alone, where the last drop is" {
@@ -134,7 +142,7 @@ test "the count and the map lose a camp as the camp's domino starts to fall" {
   for tenth in 0..100 {
     if tenth % 17 == 0 { tab.key_down("right") } else if tenth % 17 == 15 { tab.key_up("right") }
     wait(100ms)
-    toppled = figures(tab).toppled.to_int() else panic("the count isn't a number")
+    toppled = first_number(figures(tab).toppled)
     expect figures(tab).camps == if toppled < 11 { "1 of 1" } else { "0 of 1" }
     expect tab.count(css(".chart-camp.flattened")) == if toppled < 11 { 0 } else { 1 }
   }
