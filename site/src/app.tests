@@ -1,7 +1,8 @@
+// Whole runs, played on the page.
 import test_tabs { css, role, wait }
 import ./helpers {
-  Figures, card_buttons, figures, first_figures, has_card, hold, is_lit, menu_stars, run_with_rests,
-  start_crossing,
+  Figures, card_buttons, figures, first_figures, has_card, hold, menu_stars, open_game,
+  run_with_rests, start_crossing,
 }
 import ./records { record, saved_text }
 import ./rules/score { Score }
@@ -61,15 +62,6 @@ test "reaching the oasis shows the stars that were won, and leads to the next cr
   tab.click("Next crossing")
   expect tab.texts(css("h1")) == ["Broken Road"]
     and figures(tab) == Figures { ..first_figures, water: "0 of 5", camps: "2 of 2" }
-}
-
-test "a pad works for as long as a finger is on it, even if the touch is canceled" {
-  tab = start_crossing()
-  tab.finger_down("Run", 10.0, 10.0)
-  wait(550ms)
-  expect is_lit(tab, "Run") and figures(tab).toppled == "1"
-  if each(true, false) { tab.finger_up() } else { tab.cancel_touch() }
-  expect not is_lit(tab, "Run")
 }
 
 fn first_number(figure: Str) -> Int { figure.cut(' ').0.to_int() else panic("that isn't a number") }
@@ -148,4 +140,9 @@ test "the count and the map lose a camp as the camp's domino starts to fall" {
   }
 
   expect figures(tab).camps == "0 of 1"
+}
+
+test "nothing that's clicked or typed breaks the page" {
+  set_time_limit(120s)
+  open_game().run_random_steps(40)
 }

@@ -1,5 +1,5 @@
 import test_tabs { BrowserTab, css, open_blank_tab, wait }
-import ./helpers { is_lit, is_paused, lit_pads }
+import ./helpers { figures, is_lit, is_paused, lit_pads, start_crossing }
 
 with test_tabs
 
@@ -87,4 +87,25 @@ test "a finger that slides off a button before it lifts hasn't tapped it" {
   tab.finger_move("Pause", 20.0, 120.0, finger: 2)
   tab.finger_up(finger: 2)
   expect not is_paused(tab)
+}
+
+test "a pad works for as long as a finger is on it, even if the touch is canceled" {
+  tab = start_crossing()
+  tab.finger_down("Run", 10.0, 10.0)
+  wait(550ms)
+  expect is_lit(tab, "Run") and figures(tab).toppled == "1"
+  if each(true, false) { tab.finger_up() } else { tab.cancel_touch() }
+  expect not is_lit(tab, "Run")
+}
+
+test "the pads and the figures fit a small phone without overlapping" {
+  tab = start_crossing("Moon Run")
+  (width, height) = each((340, 640), (640, 340))
+  tab.resize(width, height)
+  boxes = tab.bounding_boxes(css(".pad, .hud dl, .hud button, .chart, .hints p"))
+  expect boxes.size == 10
+  for index, box in boxes {
+    expect box.x >= 0.0 and box.x + box.width <= F64(width) and box.y + box.height <= F64(height)
+    expect boxes[..index].all(other => not other.overlaps(box))
+  }
 }

@@ -135,15 +135,3 @@ test "the desert behind the menu keeps still for someone who asks for less motio
   after = List.filled_by(8, step => tab.color_at(css("canvas"), 480.0 + 20.0 * F64(step), 240.0))
   expect (before == after) == is_reduced
 }
-
-test "the pads and the figures fit a small phone without overlapping" {
-  tab = start_crossing("Moon Run")
-  (width, height) = each((340, 640), (640, 340))
-  tab.resize(width, height)
-  boxes = tab.bounding_boxes(css(".pad, .hud dl, .hud button, .chart, .hints p"))
-  expect boxes.size == 10
-  for index, box in boxes {
-    expect box.x >= 0.0 and box.x + box.width <= F64(width) and box.y + box.height <= F64(height)
-    expect boxes[..index].all(other => not other.overlaps(box))
-  }
-}

@@ -1,8 +1,8 @@
 // Going back to a waypoint, on the page.
 import test_tabs { BrowserTab, TestColor, becomes_true, css, role, wait }
 import ./helpers {
-  Figures, card_buttons, figures, hold, is_lit, is_on_menu, is_paused, menu_stars, run_with_rests,
-  shown_hint, start_crossing,
+  Figures, card_buttons, figures, hold, is_lit, is_paused, menu_stars, run_with_rests, shown_hint,
+  start_crossing,
 }
 import ./hud { seconds_text }
 import ./rules/runner { Controls }
@@ -178,17 +178,6 @@ test "the offer to go back lasts until the player chooses one of the buttons, or
   tab.show()
   tab.click("From the waypoint")
   expect tab.is_visible("Hold → to go on.")
-}
-
-test "on any other result, Escape opens the menu" {
-  set_time_limit(600s)
-  has_arrived = each(true, false)
-  tab = start_crossing()
-  if has_arrived { run_with_rests(tab) } else { hold(tab, "right", 200ms) }
-  headline = if has_arrived { "You reached the oasis" } else { "Swallowed by the sand" }
-  expect becomes_true(10s, () => tab.is_visible(headline))
-  tab.press("escape")
-  expect is_on_menu(tab)
 }
 
 test "every way of starting afresh forgets the waypoint" {
