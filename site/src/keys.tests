@@ -1,8 +1,8 @@
 // What the keys do on each screen. For keys that are held through a pause, see pause.tests.
 import test_tabs { becomes_true, css, wait }
 import ./helpers {
-  figures, first_figures, has_card, hold, is_on_menu, is_paused, open_game, run_with_rests,
-  start_crossing,
+  figures, first_figures, has_card, hold, is_lit, is_on_menu, is_paused, lit_pads, open_game,
+  run_with_rests, start_crossing,
 }
 
 with test_tabs
@@ -99,4 +99,77 @@ test "on any screen, a key that repeats opens and closes nothing more than its f
     tab.key_up(key)
     expect (tab.texts(css("h1, dialog h2")) != shown) == (screen == "pause" and key == "space")
   }
+}
+
+test "a key that's pressed with Ctrl, Alt or Meta does nothing, in a run or a pause" {
+  set_time_limit(120s)
+  modifier = each("ctrl", "alt", "meta")
+  tab = start_crossing()
+  tab.key_down(modifier)
+  hold(tab, "d", 1s)
+  for key in ["p", "m", "escape"] { tab.press(key) }
+  tab.key_up(modifier)
+  expect figures(tab) == first_figures and not has_card(tab) and not is_lit(tab, "Mute")
+
+  tab.click("Pause")
+  tab.key_down(modifier)
+  tab.key_down("d")
+  tab.key_up(modifier)
+  tab.click("Resume")
+  wait(1s)
+  expect not is_lit(tab, "Run") and figures(tab) == first_figures
+}
+
+test "a key for running works with Shift held" {
+  tab = start_crossing()
+  tab.key_down("shift")
+  tab.key_down("d")
+  wait(550ms)
+  expect is_lit(tab, "Run") and figures(tab).toppled == "1"
+}
+
+test "a key that's held through a fresh start acts again with its next repeat" {
+  tab = start_crossing()
+  tab.key_down("right")
+  wait(1s)
+  tab.click("Pause")
+  tab.click("Start again")
+  wait(1s)
+  expect not is_lit(tab, "Run") and figures(tab) == first_figures
+  tab.key_repeat("right")
+  wait(550ms)
+  expect is_lit(tab, "Run") and figures(tab).toppled == "1"
+}
+
+test "P and Escape do nothing while an ending plays out" {
+  set_time_limit(120s)
+  tab = start_crossing()
+  hold(tab, "right", 8s)
+  expect figures(tab).clock == "7.8 s" and not has_card(tab)
+  for key in ["p", "escape"] {
+    tab.press(key)
+    expect not has_card(tab) and not is_on_menu(tab)
+  }
+
+  wait(2s)
+  expect tab.texts(css("dialog h2, dialog p")) == [
+    "First Light",
+    "Over the edge",
+    "Leaning out over a gap costs balance. Let go of → when the arc turns red.",
+    "0 of 1 camps spared",
+    "15 of 43 dominoes toppled",
+  ]
+}
+
+test "with both steering keys down, both pads are lit and the later one steers" {
+  set_time_limit(120s)
+  (first, later, water, camps) = each(("down", "up", 3, 1), ("up", "down", 2, 0))
+  tab = start_crossing()
+  tab.key_down(first)
+  tab.key_down(later)
+  expect lit_pads(tab) == ["Steer far", "Steer near"]
+  run_with_rests(tab)
+  expect tab.texts(css(".goals li"))
+    == ["Arrived", "{water} of 3 water", "19.0 s, par 21", "{camps} of 1 camps spared"]
+  expect tab.count(css(".flawless")) == if later == "up" { 1 } else { 0 }
 }

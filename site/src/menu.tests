@@ -1,5 +1,5 @@
 import test_tabs { css, wait }
-import ./helpers { Figures, figures, first_figures, open_game }
+import ./helpers { Figures, figures, first_figures, menu_captions, open_game }
 import ./records { record, store_records }
 import ./rules/score { Score }
 
@@ -43,4 +43,13 @@ test "a seed that isn't one starts nothing, whether it's typed or in the address
   tab.type(seed_field, seed)
   tab.press_in(seed_field, "enter")
   expect tab.is_disabled("Cross it") and tab.count(css(".hud")) == 0
+}
+
+test "once every crossing has a record, none says to start there, and the first has the focus" {
+  tab = open_game()
+  slow = record(Score { tenths: 1200, water: 0, toppled: 30 })
+  store_records(tab, Crossing.all.map(crossing => (Text(crossing.name), slow)))
+  tab.reload()
+  expect menu_captions(tab) == List.filled(6, Text("Best 120.0 s"))
+    and tab.is_focused("First Light")
 }

@@ -163,3 +163,16 @@ test "whichever record is damaged, and however, it's the only one that doesn't s
     expect menu_stars(tab, victim.title) == "0 of 4 stars" and tab.count(css(".flawless")) == 5
   }
 }
+
+test "if the saved text isn't JSON, no crossing has a record until the next arrival" {
+  set_time_limit(120s)
+  tab = open_game()
+  tab.store(:local, "records", "sand")
+  tab.reload()
+  expect menu_captions(tab) == ["Start here", "2 forks", "3 forks", "3 forks", "4 forks", "5 forks"]
+  expect tab.count(role(:img, "0 of 4 stars")) == 6
+  tab.click("First Light")
+  run_with_rests(tab)
+  tab.reload()
+  expect menu_captions(tab)[0] == "Best 19.4 s"
+}
