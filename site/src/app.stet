@@ -1,9 +1,9 @@
-// Riding the Domino Wave. This file lays out the page and hears the keyboard.
+// Riding the Domino Wave. This file lays out the page.
 import ./game
 import ./hud { Hud }
-import ./input { control_for }
+import ./keys
 import ./menu { Menu }
-import ./pause { Pause, hear_shortcut }
+import ./pause { Pause }
 import ./records
 import ./result { Result }
 import ./stage { Stage }
@@ -11,21 +11,8 @@ import ./stage { Stage }
 // Nothing but the player's own run can set a record.
 claim never uses records.save except [game.play]
 
-fn key_down(event: KeyEvent) {
-  if game.screen != :playing or event.ctrl or event.alt or event.meta { return }
-  if control_for(event.code) is some(control) {
-    event.prevent_default()
-    game.press(event.code, control, is_repeat: event.repeat)
-  } else if event.key == "Escape" and not event.repeat {
-    event.prevent_default()
-    game.pause()
-  } else {
-    hear_shortcut(event)
-  }
-}
-
 view Page() {
-  <main class="dark" on.keydown={key_down(event)} on.keyup={game.release(event.code)}>
+  <main class="dark" on.keydown={keys.down_on_page(event)} on.keyup={keys.up(event)}>
     <Stage/>
     if game.screen == :menu {
       <Menu/>

@@ -1,7 +1,7 @@
 // The state of the game, and the loop that moves it on.
 import router
 import ./cue { Tally, cues }
-import ./input { Control, Input }
+import ./input { Control, Input, Source }
 import ./level { Level, Seed }
 import ./picture/camera { Vector, followed, running_lead, settled }
 import ./records
@@ -91,14 +91,14 @@ task pause_when_away {
   }
 }
 
-pub fn press(source: Str, control: Control, is_repeat: Bool = false) {
+pub fn press(source: Source, control: Control, is_repeat: Bool = false) {
   if is_repeat and not @input.hears_repeats { return }
   sound.wake()
   @input.press(source, control, is_paused: @screen == :paused)
   if @screen != :paused { @journey.go_on() }
 }
 
-pub fn release(source: Str) { @input.release(source) }
+pub fn release(source: Source) { @input.release(source) }
 
 task keep_time {
   run while @screen != :paused

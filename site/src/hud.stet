@@ -90,10 +90,10 @@ view Pad(control: Control, label: Str, children: view()) {
     tabindex="-1"
     aria-label={label}
     aria-pressed={game.input.is_held(control)}
-    on.pointerdown={game.press("pointer {event.id}", control)}
+    on.pointerdown={game.press(:pad(event.id), control)}
     on.pointermove={}
-    on.pointerup={game.release("pointer {event.id}")}
-    on.pointercancel={game.release("pointer {event.id}")}
+    on.pointerup={game.release(:pad(event.id))}
+    on.pointercancel={game.release(:pad(event.id))}
     on.contextmenu={event.prevent_default()}
   >
     children()

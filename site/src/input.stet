@@ -3,8 +3,9 @@ import ./rules/runner { Controls }
 
 pub type Control = back | forward | far | near | leap
 
-// A source is a key's code or a pointer's id.
-data Press { source: Text, control: Control }
+pub type Source = key(code: Text) | pad(pointer: Int)
+
+data Press { source: Source, control: Control }
 
 pub type Input {
   presses: List<Press> = [],
@@ -16,17 +17,7 @@ pub type Input {
 
 pub fn Input.new(hears_repeats: Bool = true) -> Input { Input { hears_repeats } }
 
-// These go by where a key is, so that WASD works on any layout.
-pub table control_for(code: Str) -> Control? {
-  "ArrowLeft" or "KeyA"  => :back
-  "ArrowRight" or "KeyD" => :forward
-  "ArrowUp" or "KeyW"    => :far
-  "ArrowDown" or "KeyS"  => :near
-  "Space"                => :leap
-  else                   => none
-}
-
-pub fn Input.press(edit self, source: Str, control: Control, is_paused: Bool = false) {
+pub fn Input.press(edit self, source: Source, control: Control, is_paused: Bool = false) {
   // Nothing that's pressed during a pause asks for a leap.
   claim if is_paused { @wants_leap == old @wants_leap }
 
@@ -36,11 +27,9 @@ pub fn Input.press(edit self, source: Str, control: Control, is_paused: Bool = f
   if control == :leap and not is_paused { @wants_leap = true }
 }
 
-pub fn Input.release(edit self, source: Str) { @presses.retain(press => press.source != source) }
+pub fn Input.release(edit self, source: Source) { @presses.retain(press => press.source != source) }
 
-pub fn Input.release_pads(edit self) {
-  @presses.retain(press => control_for(press.source) is not none)
-}
+pub fn Input.release_pads(edit self) { @presses.retain(press => press.source is :key(_)) }
 
 // Whether anything is held for running, hanging back or steering.
 pub fn Input.is_moving(self) -> Bool { @presses.any(press => press.control != :leap) }

@@ -3,7 +3,7 @@ import icons { Icon }
 import widgets/dialog
 import ./game
 import ./hud { seconds_text }
-import ./pause { hear_shortcut }
+import ./keys
 import ./records
 import ./rules/run { Fate }
 import ./rules/score { Score }
@@ -26,18 +26,12 @@ fn spared_text() -> Text {
   "{game.run.camps_spared()} of {game.goals.camps} camps spared"
 }
 
-fn key_down(event: KeyEvent) {
-  // Left to the browser, a second Escape would shut the card for a moment, whatever on.close does.
-  if event.key == "Escape" and game.journey.can_go_back() { event.prevent_default() }
-  hear_shortcut(event)
-}
-
 pub view Result(fate: Fate) {
   <dialog.AlertDialog
     class="result"
     aria-label={headline(fate)}
-    on.close={if not game.journey.can_go_back() { game.show_menu() }}
-    on.keydown={key_down(event)}
+    on.close={keys.escape_on_result()}
+    on.keydown={keys.down_on_result(event)}
   >
     <p class="eyebrow">{game.level.title()}</p>
     <h2>{headline(fate)}</h2>
