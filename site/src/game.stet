@@ -1,7 +1,7 @@
 // The state of the game, and the loop that moves it on.
 import router
 import ./cue { Tally, cues }
-import ./input { Control, Input, Source }
+import ./input { Input, Press, Source }
 import ./level { Level, Seed }
 import ./picture/camera { Vector, followed, running_lead, settled }
 import ./records
@@ -65,7 +65,7 @@ pub fn restart() { start(@level) }
 
 pub fn go_back() {
   @journey.go_back()
-  @input = Input(hears_repeats: false)
+  @input = Input.ignoring_held_keys()
   @focus = settled(@run.feet(), running_lead)
 }
 
@@ -87,15 +87,17 @@ task pause_when_away {
     pause()
 
     // A key that's let go in another window is never reported.
-    @input = Input(hears_repeats: false)
+    @input = Input.ignoring_held_keys()
   }
 }
 
-pub fn press(source: Source, control: Control, is_repeat: Bool = false) {
-  if is_repeat and not @input.hears_repeats { return }
-  sound.wake()
-  @input.press(source, control, is_paused: @screen == :paused)
-  if @screen != :paused { @journey.go_on() }
+pub fn press(pressed: Press) {
+  if @screen == :paused {
+    if @input.hold(pressed) { sound.wake() }
+  } else if @input.press(pressed) {
+    sound.wake()
+    @journey.go_on()
+  }
 }
 
 pub fn release(source: Source) { @input.release(source) }

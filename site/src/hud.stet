@@ -4,7 +4,7 @@ import icons { Icon }
 import ./chart { Chart }
 import ./game
 import ./hint { Hint, hint_for }
-import ./input { Control }
+import ./input { Control, Press }
 import ./rules/score { tenths }
 import ./sound
 
@@ -90,7 +90,7 @@ view Pad(control: Control, label: Str, children: view()) {
     tabindex="-1"
     aria-label={label}
     aria-pressed={game.input.is_held(control)}
-    on.pointerdown={game.press(:pad(event.id), control)}
+    on.pointerdown={game.press(Press { source: :pad(event.id), control })}
     on.pointermove={}
     on.pointerup={game.release(:pad(event.id))}
     on.pointercancel={game.release(:pad(event.id))}

@@ -5,27 +5,36 @@ pub type Control = back | forward | far | near | leap
 
 pub type Source = key(code: Text) | pad(pointer: Int)
 
-data Press { source: Source, control: Control }
+// A key that's held is reported again and again, as a repeat.
+pub data Press { source: Source, control: Control, is_repeat: Bool = false }
 
-pub type Input {
-  presses: List<Press> = [],
-  wants_leap: Bool = false,
-  // A key that was already down is known only by its repeats. Without them it has to be pressed
-  // again.
-  pub readonly hears_repeats: Bool,
+pub type Input { presses: List<Press> = [], wants_leap: Bool = false, hears_repeats: Bool }
+
+// Nothing is held. A key that was already down acts again with its next repeat.
+pub fn Input.new() -> Input { Input { hears_repeats: true } }
+
+// Nothing is held, and a key that was already down has to be pressed again.
+pub fn Input.ignoring_held_keys() -> Input { Input { hears_repeats: false } }
+
+// Returns false if the press is ignored. However long it's held, it asks for at most one leap.
+pub fn Input.press(edit self, press: Press) -> Bool {
+  was_down = @is_down(press.source)
+  if not @hold(press) { return false }
+  if press.control == :leap and not was_down { @wants_leap = true }
+  true
 }
 
-pub fn Input.new(hears_repeats: Bool = true) -> Input { Input { hears_repeats } }
-
-pub fn Input.press(edit self, source: Source, control: Control, is_paused: Bool = false) {
+// This is all that a press does during a pause. Returns false if it's ignored.
+pub fn Input.hold(edit self, press: Press) -> Bool {
   // Nothing that's pressed during a pause asks for a leap.
-  claim if is_paused { @wants_leap == old @wants_leap }
+  claim @wants_leap == old @wants_leap
 
-  // A key that's held is reported again and again.
-  if @presses.any(press => press.source == source) { return }
-  @presses.push(Press { source, control })
-  if control == :leap and not is_paused { @wants_leap = true }
+  if press.is_repeat and not @hears_repeats { return false }
+  if not @is_down(press.source) { @presses.push(press) }
+  true
 }
+
+fn Input.is_down(self, source: Source) -> Bool { @presses.any(press => press.source == source) }
 
 pub fn Input.release(edit self, source: Source) { @presses.retain(press => press.source != source) }
 

@@ -2,7 +2,7 @@
 // itself. How long a key counts as held is for input.stet.
 import widgets/shortcuts
 import ./game
-import ./input { Control }
+import ./input { Control, Press }
 import ./sound
 
 // The keys for playing go by where they are, so that WASD works on any layout.
@@ -31,7 +31,7 @@ pub fn down_on_page(event: KeyEvent) {
   if game.screen != :playing or is_for_the_browser(event) { return }
   if control_for(event.code) is some(control) {
     event.prevent_default()
-    game.press(:key(event.code), control, is_repeat: event.repeat)
+    press(event, control)
   } else if event.key == "Escape" and not event.repeat {
     event.prevent_default()
     game.pause()
@@ -43,7 +43,7 @@ pub fn down_on_page(event: KeyEvent) {
 // The keys for playing are heard during a pause too, so that they act as soon as it ends.
 pub fn down_on_pause(event: KeyEvent) {
   if control_for(event.code) is some(control) and not is_for_the_browser(event) {
-    game.press(:key(event.code), control, is_repeat: event.repeat)
+    press(event, control)
 
     // Space is also for the card's buttons.
     if control != :leap { return }
@@ -71,6 +71,10 @@ pub fn escape_on_result() {
 pub fn up(event: KeyEvent) { game.release(:key(event.code)) }
 
 fn is_for_the_browser(event: KeyEvent) -> Bool { event.ctrl or event.alt or event.meta }
+
+fn press(event: KeyEvent, control: Control) {
+  game.press(Press { source: :key(event.code), control, is_repeat: event.repeat })
+}
 
 fn hear_shortcut(event: KeyEvent) {
   // A key that was held before a card came up mustn't close it, or press its button.
