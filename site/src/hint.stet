@@ -1,11 +1,11 @@
 // The line of advice that's shown during a run.
+import ./rules/contact { is_aimed_at }
 import ./rules/outlook {
-  camp_lane, is_a_camp_doomed, is_by_camp, is_dead_end, is_water_across, next_dead_end, next_devil,
-  next_fork, water_across,
+  camp_lane, is_dead_end, is_water_across, next_devil, next_fork, next_where, water_across,
 }
 import ./rules/run { Run }
 import ./rules/runner { leap_memory, wobble_limit }
-import ./rules/wave { last_steering_tilt }
+import ./rules/wave { Wave, last_steering_tilt }
 
 pub table Hint | words: Str                                     | is_urgent: Bool {
   begin        | "Hold → to tip the first domino, and run with the wave." | false
@@ -92,4 +92,30 @@ fn is_becalmed(run: Run) -> Bool {
     and wave.course.dominoes[index].behind.all(
       before => not wave.toppled.has(before) or wave.pieces[before].pose.sunk > 0
     )
+}
+
+// The dead end that the runner is on, or is within two dominoes of.
+fn next_dead_end(run: Run) -> Int? { next_where(run, index => is_dead_end(run.wave, index)) }
+
+// Whether this is a standing camp's domino, or the one before it.
+fn is_by_camp(wave: Wave, index: Int) -> Bool {
+  wave.course.camps().any(
+    camp => wave.has_standing_camp(camp)
+      and (camp == index or wave.course.dominoes[camp].behind.has(index))
+  )
+}
+
+// Whether any fork of the course is past steering, and is set to topple a standing camp's branch.
+fn is_a_camp_doomed(wave: Wave) -> Bool {
+  wave.course.camps().any(
+    camp => wave.has_standing_camp(camp)
+      and wave.course.dominoes[camp].behind.any(head => is_set_to_topple(wave, head))
+  )
+}
+
+fn is_set_to_topple(wave: Wave, head: Int) -> Bool {
+  wave.course.dominoes[head].behind.any(
+    fork => wave.pieces[fork].pose.tilt >= last_steering_tilt
+      and is_aimed_at(wave.body(fork), wave.body(head))
+  )
 }

@@ -5,7 +5,6 @@ import ./level { Crossing, Level, Seed }
 import ./rules/angle { degree }
 import ./rules/desert { Desert, ForkCount, Recipe }
 import ./rules/guide { Tactic }
-import ./rules/outlook { is_dead_end }
 import ./rules/runner { Controls, Pace }
 import ./rules/samples { first_fork }
 import ./rules/wave { Load, Steer }
@@ -46,6 +45,16 @@ test "a runner is warned in time to save themselves, whether they run too hard o
   }
 
   expect warned_ticks >= 80
+}
+
+test "a dead end is seen two dominoes before the runner gets to it" {
+  var run = Run(Desert(Recipe { seed: 0, forks: 3 }))
+  while next_dead_end(run) is none and run.ending is none {
+    run.advance(guide.controls(run, :topple_both))
+  }
+
+  course = run.wave.course
+  expect next_dead_end(run) == course.ahead_of(course.ahead_of(run.runner.index)[0])[0]
 }
 
 test "a runner who gets to a dead end after the other branch has sunk isn't told to leap" {

@@ -60,11 +60,10 @@ pub data Ring { at: Pixel, size: F64, color: Int }
 pub fn ring(camera: Camera, run: Run) -> Ring? {
   target = try run.runner.leap_target(run.wave)
   at = camera.project(place(point_on(run.wave, target, 0)) + Vector { x: 0.6 })
-  is_on_camp = run.wave.course.dominoes[target].has_camp and not run.wave.toppled.has(target)
   Ring {
     at,
     size: max(1.9 * at.scale, least_ring_size),
-    color: if is_on_camp { Glaze.purple.body } else { 0x2fe8d6 },
+    color: if run.wave.has_standing_camp(target) { Glaze.purple.body } else { 0x2fe8d6 },
   }
 }
 

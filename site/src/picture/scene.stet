@@ -91,7 +91,7 @@ fn props_in_view(brush: Brush, desert: Desert, run: Run) -> List<Prop> {
 fn tile_prop(wave: Wave, index: Int) -> Prop {
   tile = Tile(wave, index)
   foot = tile.pivot.on_ground()
-  if wave.course.dominoes[index].lane.opposite() is not none {
+  if wave.course.dominoes[index].lane.is_branch() {
     return Prop { shape: :tile(tile), foot, layer: side_of(foot) }
   }
 
@@ -113,7 +113,7 @@ fn side_of(foot: Vector) -> Int {
 // just past the fork.
 fn stretch_of(course: Course, foot: Vector) -> Int {
   x = (foot.x * 1000.0).round().to_int_clamped()
-  trunk = course.dominoes.last_where(domino => domino.x <= x and domino.lane.opposite() is none)
+  trunk = course.dominoes.last_where(domino => domino.x <= x and not domino.lane.is_branch())
     else return x
   if trunk.lane == :fork and trunk.x < x { trunk.x + 1 } else { x }
 }

@@ -169,5 +169,5 @@ pub fn Course.camps(self) -> List<Int> {
 
 // Whether two dominoes on branches have none of the trunk between them.
 pub fn Course.share_a_fork(self, one: Int, other: Int) -> Bool {
-  @dominoes[min(one, other)..max(one, other)].all(domino => domino.lane.opposite() is not none)
+  @dominoes[min(one, other)..max(one, other)].all(domino => domino.lane.is_branch())
 }

@@ -15,6 +15,8 @@ pub type Width = Int where 3000 <= it <= 5200
 // A row is a single trunk until a fork, where it splits into a far and a near branch.
 pub type Lane = trunk | fork | far | near
 
+pub fn Lane.is_branch(self) -> Bool { self is :far | :near }
+
 pub fn Lane.opposite(self) -> Lane? {
   match self {
     :far => Lane.near

@@ -1,6 +1,5 @@
 import ./angle { right_angle }
 import ./desert { Desert, Recipe }
-import ./outlook { next_dead_end }
 
 fn played(recipe: Recipe, tactic: Tactic) -> Run {
   var run = Run(Desert(recipe))
@@ -49,16 +48,6 @@ test "a stalled wave can be escaped by a leap, and by nothing else" {
   }
 
   expect stalls >= 10
-}
-
-test "a dead end is seen two dominoes before the runner gets to it" {
-  var run = Run(Desert(Recipe { seed: 0, forks: 3 }))
-  while next_dead_end(run) is none and run.ending is none {
-    run.advance(controls(run, :topple_both))
-  }
-
-  course = run.wave.course
-  expect next_dead_end(run) == course.ahead_of(course.ahead_of(run.runner.index)[0])[0]
 }
 
 test "whatever a player does partway through, the run can be played on to an ending" (

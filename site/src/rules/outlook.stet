@@ -1,12 +1,8 @@
-// What lies just ahead of the runner. The hints and the guide both go by this.
-import ./contact { is_aimed_at }
+// What the hints and the guide both look out for: dead ends, forks, water and devils.
 import ./devil { Devil, radius }
 import ./domino { Lane, gap }
 import ./run { Run }
-import ./wave { Wave, last_steering_tilt }
-
-// About how far a runner who's hurrying the wave goes in a tick.
-const hurrying_speed = 60
+import ./wave { Wave }
 
 // Whether the wave dies with this domino, because the next is out of its reach.
 pub fn is_dead_end(wave: Wave, index: Int) -> Bool {
@@ -19,10 +15,8 @@ pub fn next_fork(run: Run) -> Int? {
   next_where(run, index => run.wave.course.dominoes[index].lane == :fork)
 }
 
-// The dead end that the runner is on, or is within two dominoes of.
-pub fn next_dead_end(run: Run) -> Int? { next_where(run, index => is_dead_end(run.wave, index)) }
-
-fn next_where(run: Run, is_wanted: fn(Int) -> Bool) -> Int? {
+// The first that's wanted, of the runner's domino and the next two.
+pub fn next_where(run: Run, is_wanted: fn(Int) -> Bool) -> Int? {
   var index = run.runner.index
   for _ in 0..3 {
     if is_wanted(index) { return index }
@@ -32,40 +26,11 @@ fn next_where(run: Run, is_wanted: fn(Int) -> Bool) -> Int? {
   none
 }
 
-// The branch of a fork that's sure to carry the wave.
-pub fn sure_lane(wave: Wave, fork: Int) -> Lane {
-  head = wave.course.route.first_where(index => index > fork) else panic("a fork ends the route")
-  wave.course.dominoes[head].lane
-}
-
 // The branch of a fork that has its camp.
 pub fn camp_lane(wave: Wave, fork: Int) -> Lane {
   camp = wave.course.dominoes[fork..].first_where(domino => domino.has_camp)
     else panic("a fork has no camp")
   camp.lane
-}
-
-// Whether a fork is past steering, and is set to topple the branch of a camp that's still standing.
-pub fn is_a_camp_doomed(wave: Wave) -> Bool {
-  wave.course.camps().any(
-    camp => not wave.toppled.has(camp)
-      and wave.course.dominoes[camp].behind.any(head => is_set_to_topple(wave, head))
-  )
-}
-
-fn is_set_to_topple(wave: Wave, head: Int) -> Bool {
-  wave.course.dominoes[head].behind.any(
-    fork => wave.pieces[fork].pose.tilt >= last_steering_tilt
-      and is_aimed_at(wave.body(fork), wave.body(head))
-  )
-}
-
-// Whether this is a standing camp's domino, or the one before it.
-pub fn is_by_camp(wave: Wave, index: Int) -> Bool {
-  wave.course.camps().any(
-    camp => not wave.toppled.has(camp)
-      and (camp == index or wave.course.dominoes[camp].behind.has(index))
-  )
 }
 
 // Whether a domino is standing, with water to collect, ahead of the runner on their fork's other
@@ -104,17 +69,4 @@ pub fn water_across(run: Run) -> Int? {
 pub fn next_devil(run: Run, distance: Int) -> Devil? {
   x = run.feet().x
   run.devils.first_where(devil => radius <= devil.x - x < distance)
-}
-
-// Whether a runner who hurried from here would be in the devil's path as it passes.
-pub fn is_on_course_for(run: Run, devil: Devil) -> Bool {
-  distance = devil.x - run.feet().x
-  margin = 14 + distance / 400
-  enters = run.tick + (distance - radius) / hurrying_speed - margin
-  leaves = run.tick + (distance + radius) / hurrying_speed + margin
-  for tick in enters..=leaves by 4 {
-    if (devil.y_at(tick) - devil.y).abs() < radius { return true }
-  }
-
-  false
 }

@@ -62,6 +62,10 @@ fn body(course: Course, pieces: [Piece], index: Int) -> Body {
   Body { domino: course.dominoes[index], pose: pieces[index].pose }
 }
 
+pub fn Wave.has_standing_camp(self, index: Int) -> Bool {
+  @course.dominoes[index].has_camp and not @toppled.has(index)
+}
+
 // Whether a neighbor is touching this domino from behind.
 pub fn is_pushed(course: Course, pieces: [Piece], index: Int) -> Bool {
   require pieces.size == course.dominoes.size and 0 <= index < pieces.size
