@@ -30,10 +30,10 @@ expect hints_on(:crossing(:broken_road), :steer_to_sure_branch)
   == [:begin, :far_camp, :water, :near_camp, :water]
 
 expect hints_on(:crossing(:broken_road), :spare_camps)
-  == [:begin, :far_camp, :break_ahead, :leap, :revive, :near_camp, :water, :break_ahead, :leap]
+  == [:begin, :far_camp, :break_ahead, :leap, :new_wave, :near_camp, :water, :break_ahead, :leap]
 
 expect hints_on(:crossing(:devils_noon), :steer_to_side_branch)[..6]
-  == [:begin, :far_camp, :break_ahead, :leap, :revive, :devil]
+  == [:begin, :far_camp, :break_ahead, :leap, :new_wave, :devil]
 
 test "a runner is warned in time to save themselves, whether they run too hard or not at all" {
   (pace, warning) = each((Pace.forward, Hint.ease_off), (Pace.still, Hint.climb))

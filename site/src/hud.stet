@@ -3,7 +3,7 @@ import browser
 import icons { Icon }
 import ./chart { Chart }
 import ./game
-import ./hint { Hint, hint_for }
+import ./hint { current_hint }
 import ./input { Control, Press }
 import ./rules/score { tenths }
 import ./sound
@@ -15,7 +15,7 @@ pub view Hud() {
   live water = game.run.water.size
   live camps = game.run.camps_spared()
   live toppled = game.run.toppled()
-  live advice = if game.journey.is_waiting { some(Hint.go_on) } else { hint_for(game.run) }
+  live advice = current_hint(game.journey)
 
   <header class="hud">
     <h1>{game.level.title()}</h1>
