@@ -3,9 +3,10 @@ import ./angle { degree }
 import ./desert { Desert }
 import ./devil { Devil }
 import ./domino { thickness }
-import ./footing { Point, can_leap, leap_target }
-import ./runner { Controls, Runner, can_move, wobble_limit }
-import ./wave { Wave, is_pushed, keeps_falling, sinking_per_tick }
+import ./footing { Point, can_leap }
+import ./promises
+import ./runner { Controls, Runner, wobble_limit }
+import ./wave { Wave, sinking_per_tick }
 
 // Water hangs just above a standing domino, so it's out of reach once that leans further than this.
 pub const last_water_tilt = 24 * degree
@@ -78,101 +79,27 @@ pub fn Run.picked_up(self) -> Run {
 }
 
 pub fn Run.advance(edit self, controls: Controls) {
-  // A domino starts to fall only if a neighbor pushes it, or the runner is standing on it.
-  claim every index in @wave.toppled {
-    (old @wave.toppled).has(index)
-      or is_pushed(@wave.course, @wave.pieces, index)
-      or (old @ending is none
-        and @runner.index == index
-        and @runner.flight is none
-        and controls.pace != :back)
-  }
+  // The wave
+  claim promises.only_a_push_or_the_runner_topples(old self, self, controls)
+  claim promises.a_push_always_topples(self)
+  claim promises.running_always_topples(old self, self, controls)
+  claim promises.the_toppled_stay_toppled(old self, self)
+  claim promises.each_domino_counts_once(old self, self)
+  claim promises.the_falling_keep_falling(old self, self)
 
-  // The wave never waits for the runner, even in the air or after the ending.
-  claim every index in 0..@wave.pieces.size {
-    not is_pushed(@wave.course, @wave.pieces, index) or @wave.toppled.has(index)
-  }
+  // The runner
+  claim promises.every_move_is_a_step_or_a_leap(old self, self)
+  claim promises.standing_dominoes_are_too_far_apart(old self, self)
+  claim promises.a_leap_is_made_when_asked(old self, self, controls)
+  claim promises.no_leap_lands_in_quicksand(old self, self)
 
-  claim every index in old @wave.toppled {
-    keeps_falling(
-      @wave.course,
-      old @wave.toppled,
-      index,
-      (old @wave.pieces)[index],
-      @wave.pieces[index],
-    )
-  }
-
-  // Running on a domino always tips it.
-  claim if old @ending is none and @runner.flight is none and controls.pace == :forward {
-    @wave.toppled.has(@runner.index)
-  }
-
-  // Every move is a step that's within a stride, or a leap that's within range.
-  claim can_move(old @wave, old @runner, @runner.index)
-
-  // A leap that the player asks for on foot is made, if there's somewhere to land.
-  claim if old @ending is none
-      and controls.leap
-      and old @runner.flight is none
-      and leap_target(old @wave, old @runner.index, old @feet().x) is some(other) {
-    @runner.index == other and @runner.flight?.jump == :leap
-  }
-
-  // The only way from one standing domino to another is a leap to the other branch.
-  claim if not (old @wave.toppled).has(old @runner.index)
-      and not (old @wave.toppled).has(@runner.index) {
-    @runner.index == old @runner.index
-      or can_leap(old @wave, old @runner.index, old @feet().x, @runner.index)
-  }
-
-  // The count is of the dominoes that have toppled, up to and including the tick of the ending.
-  claim @toppled() == if old @ending is none { @wave.toppled.size } else { old @toppled() }
-  claim every index in old @wave.toppled { @wave.toppled.has(index) }
-
-  // Only a runner who's riding the last domino down arrives.
-  claim if old @ending is none and @ending?.fate == :arrived {
-    @runner.index == @wave.course.dominoes.size - 1
-      and @runner.flight is none
-      and @wave.toppled.has(@runner.index)
-  }
-
-  // The sand can't take a runner who's in the air, so a last-moment leap is an escape.
-  claim if old @ending is none and @ending?.fate == :swallowed { @runner.flight is none }
-
-  // Nor does a leap ever put them down in quicksand.
-  claim if old @ending is none and old @runner.flight?.jump == :leap { @ending?.fate != :swallowed }
-
-  // Water is collected on foot, from a domino that's still nearly upright.
-  claim if old @ending is none {
-    every index in 0..@wave.pieces.size {
-      @water.has(index)
-        == ((old @water).has(index)
-          or (index == @runner.index
-            and @runner.flight is none
-            and @wave.course.dominoes[index].has_water
-            and @wave.pieces[index].pose.tilt <= 24 * degree))
-    }
-  }
-
-  // A camp is flattened just when its domino has started to fall, up to and including the tick of
-  // the ending.
-  claim if old @ending is none {
-    every index, domino in @wave.course.dominoes {
-      @flattened.has(index) == (domino.has_camp and @wave.toppled.has(index))
-    }
-  }
-
-  // The clock counts every tick from the first fall.
-  claim if old @ending is none { @race_ticks == old @race_ticks + min(@wave.toppled.size, 1) }
-
-  // Once a run has ended, its result never changes.
-  claim if old @ending is not none {
-    @ending == old @ending
-      and @race_ticks == old @race_ticks
-      and identical(@water, old @water)
-      and identical(@flattened, old @flattened)
-  }
+  // Scores and records
+  claim promises.arrival_is_on_the_last_domino(old self, self)
+  claim promises.nobody_is_swallowed_in_the_air(old self, self)
+  claim promises.water_is_collected_at_the_crest(old self, self)
+  claim promises.a_camp_falls_with_its_domino(old self, self)
+  claim promises.the_clock_runs_from_the_first_fall(old self, self)
+  claim promises.a_result_never_changes(old self, self)
 
   // A run moves on by one tick, in the same desert, and never loses track of where it began.
   claim identical(@wave.course, old @wave.course) and identical(@devils, old @devils)
