@@ -1,5 +1,4 @@
 // What's shown over the picture during a run: the figures, the hints and the pads.
-import browser
 import icons { Icon }
 import ./chart { Chart }
 import ./game
@@ -7,6 +6,7 @@ import ./hint { current_hint }
 import ./input { Control, Press }
 import ./rules/score { tenths }
 import ./sound
+import ./tap_button { TapButton }
 
 pub fn seconds_text(count: Int) -> Text { "{count / 10}.{count % 10} s" }
 
@@ -27,10 +27,10 @@ pub view Hud() {
       <div><dt>"Par {game.goals.par_seconds} s"</dt><dd>{@time}</dd></div>
     </dl>
     <div class="hud-buttons">
-      <HudButton aria-label="Mute" aria-pressed={sound.is_muted} on.press={sound.toggle()}>
+      <TapButton aria-label="Mute" aria-pressed={sound.is_muted} on.press={sound.toggle()}>
         <Icon name={if sound.is_muted { icons.volume_x } else { icons.volume_2 }}/>
-      </HudButton>
-      <HudButton aria-label="Pause" on.press={game.pause()}><Icon name={icons.pause}/></HudButton>
+      </TapButton>
+      <TapButton aria-label="Pause" on.press={game.pause()}><Icon name={icons.pause}/></TapButton>
     </div>
   </header>
   <div class="hints" role="status">
@@ -49,41 +49,8 @@ pub view Hud() {
   </div>
 }
 
-// A browser clicks only for a finger that's alone from start to finish, so for any other this
-// hears the finger lift.
-view HudButton(on.press, children: view(), ...button) {
-  var has_company = false
-
-  fn hear_lift(lift: TouchEvent) {
-    if not @has_company or not is_on_its_button(lift) { return }
-
-    // This keeps it to one press, in a browser that would click after all.
-    if lift.cancelable { lift.prevent_default() }
-    on.press()
-  }
-
-  <button
-    class="icon"
-    on.mount={document.on_touchstart(start => @has_company = start.touches.size > 1)}
-    on.click={on.press()}
-    on.touchend={
-      if browser.event_of(event.handle)?.as<TouchEvent>() is some(lift) { hear_lift(lift) }
-    }
-    ...
-  >
-    children()
-  </button>
-}
-
-fn is_on_its_button(lift: TouchEvent) -> Bool {
-  button = lift.current_target?.as<Element>() else return false
-  box = button.get_bounding_client_rect()
-  lift.changed_touches.any(
-    touch => box.left <= touch.client_x <= box.right and box.top <= touch.client_y <= box.bottom
-  )
-}
-
-// A pad is held with a finger or the mouse, and also shows which key does the same.
+// A pad is held with a finger or the mouse, and also shows which key does the same. Having an
+// on.pointermove makes it follow the pointer, so a mouse that has slid off it is heard to let go.
 view Pad(control: Control, label: Str, children: view()) {
   <button
     class="pad pad-{control.name}"
