@@ -45,8 +45,8 @@ fn flag(course: Course, index: Int) -> Text {
 
 pub view Chart() {
   live path = links(game.desert.course)
-  live feet = game.run.ending?.place else game.run.feet()
-  live x = across(game.desert.course, @feet.x).clamp(0.0, chart_width).round_to(1)
+  live place = game.run.place()
+  live x = across(game.desert.course, @place.x).clamp(0.0, chart_width).round_to(1)
   live percent = (100.0 * @x / chart_width).to_int_clamped()
   live water = game.run.water
   live flattened = game.run.flattened
@@ -76,6 +76,6 @@ pub view Chart() {
       <polygon class="chart-waypoint" points={flag(game.desert.course, index)}/>
     }
     <circle class="chart-oasis" cx={chart_width + 5.0} cy="0" r="6"/>
-    <circle class="chart-runner" cx={@x} cy={down(@feet.y).round_to(1)} r="5"/>
+    <circle class="chart-runner" cx={@x} cy={down(@place.y).round_to(1)} r="5"/>
   </svg>
 }

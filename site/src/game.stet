@@ -128,7 +128,7 @@ fn tick() {
 // The camera slides back from the oasis, to make room for the result.
 fn follow_runner() {
   lead = if @run.ending?.fate == :arrived and @screen == :playing { -3.0 } else { running_lead }
-  @focus = followed(@focus, @run.ending?.place else @run.feet(), lead)
+  @focus = followed(@focus, @run.place(), lead)
 }
 
 fn demonstrate() {

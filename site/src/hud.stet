@@ -4,11 +4,9 @@ import ./chart { Chart }
 import ./game
 import ./hint { current_hint }
 import ./input { Control, Press }
-import ./rules/score { tenths }
+import ./rules/score { seconds_text, tenths }
 import ./sound
 import ./tap_button { TapButton }
-
-pub fn seconds_text(count: Int) -> Text { "{count / 10}.{count % 10} s" }
 
 pub view Hud() {
   live time = seconds_text(tenths(game.run.race_ticks))
@@ -67,5 +65,3 @@ view Pad(control: Control, label: Str, children: view()) {
     <span>{label}</span>
   </button>
 }
-
-expect seconds_text(5) == "0.5 s" and seconds_text(1234) == "123.4 s"

@@ -1,11 +1,10 @@
 // The first screen, where a desert is chosen.
 import icons { Icon }
 import ./game
-import ./hud { seconds_text }
 import ./level { Crossing, Seed }
 import ./records
 import ./rules/desert
-import ./rules/score { Goals, most_stars }
+import ./rules/score { Goals, most_stars, seconds_text }
 
 pub view Menu() {
   live suggested = Crossing.all.first_where(crossing => records.best(:crossing(crossing)) is none)

@@ -9,10 +9,15 @@ Records is Json
 
 live saved = storage.slot("records", Records {}, from_text: read_records)
 
-// If they can't all be read, they're taken one at a time, so that a damaged one costs no other.
+// Reading them all at once is several times quicker, but fails if even one is damaged.
 fn read_records(text: Str) -> Records? {
   if json.try_decode<Records>(text) is some(whole) { return whole }
+  salvage_records(text)
+}
 
+// Takes them one at a time, so that a damaged one costs no other.
+fn salvage_records(text: Str) -> Records? {
+  // Without these, one record that repeats a name or is nested too deep would fail the whole text.
   options = json.Options { allow_duplicates: true, keep_deeper_raw: true }
   document = json.parse_with(text, options) catch _ { return none }
   var records = Records {}

@@ -2,11 +2,10 @@
 import icons { Icon }
 import widgets/dialog
 import ./game
-import ./hud { seconds_text }
 import ./keys
 import ./records
 import ./rules/run { Fate }
-import ./rules/score { Score }
+import ./rules/score { Score, seconds_text }
 
 table headline(fate: Fate) -> Str {
   :arrived      => "You reached the oasis"

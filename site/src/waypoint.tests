@@ -4,9 +4,8 @@ import ./helpers {
   Figures, card_buttons, figures, hold, is_lit, is_paused, menu_stars, run_with_rests, shown_hint,
   start_crossing,
 }
-import ./hud { seconds_text }
 import ./rules/runner { Controls }
-import ./rules/score { tenths }
+import ./rules/score { seconds_text, tenths }
 import ./twin { Twin, sparing, unsteered }
 
 with test_tabs

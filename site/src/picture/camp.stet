@@ -12,8 +12,8 @@ const ink = "#2a1440"
 const tent_color = 0xdcb4ff
 const robe_colors = [0xfffaf0, 0xffc857, 0xfffaf0]
 
-// `collapse` runs from 0 to 1, and `flight` is about how many meters the campers have run.
-pub data Camp { foot: Vector, collapse: F64, flight: F64 }
+// `collapse` runs from 0 to 1, and `meters_fled` is about how far the campers have run.
+pub data Camp { foot: Vector, collapse: F64, meters_fled: F64 }
 
 // This goes by the domino and not by the score, so tents still go down after a run has ended.
 pub fn Camp.new(wave: Wave, index: Int) -> Camp {
@@ -22,7 +22,7 @@ pub fn Camp.new(wave: Wave, index: Int) -> Camp {
   Camp {
     foot: Vector { x: meters(body.domino.x) + 1.25, y: meters(body.domino.y) },
     collapse: min(degrees / 40.0, 1.0),
-    flight: 0.6 * min(degrees, 64.0).sqrt() + 5.0 * F64(body.pose.sunk) / F64(buried_depth),
+    meters_fled: 0.6 * min(degrees, 64.0).sqrt() + 5.0 * F64(body.pose.sunk) / F64(buried_depth),
   }
 }
 
@@ -53,13 +53,13 @@ pub fn draw_tents(brush: Brush, camp: Camp) {
 
 // They run away from the rocks between the branches, and forward, which keeps them in view.
 pub fn draw_campers(brush: Brush, camp: Camp) {
-  is_running = 0.0 < camp.flight < 9.5
+  is_running = 0.0 < camp.meters_fled < 9.5
   for camper, color in robe_colors {
     spread = F64(camper) - 1.0
-    away = (4.3 + 0.3 * spread.abs() + 0.6 * camp.flight).copysign(camp.foot.y)
-    foot = camp.foot + Vector { x: spread * 1.1 + camp.flight * (1.0 + 0.2 * spread), y: away }
+    away = (4.3 + 0.3 * spread.abs() + 0.6 * camp.meters_fled).copysign(camp.foot.y)
+    foot = camp.foot + Vector { x: spread * 1.1 + camp.meters_fled * (1.0 + 0.2 * spread), y: away }
     swing = if is_running { 0.5 * (brush.seconds * 20.0 + F64(camper) * 2.0).sin() } else { 0.15 }
-    hands = if camp.flight > 0.0 { 2.1 } else { 0.8 }
+    hands = if camp.meters_fled > 0.0 { 2.1 } else { 0.8 }
     at = brush.camera.project(foot)
     limbs = [
       placed(at, [(-swing, 0.0), (0.0, 0.8), (swing, 0.0)]),

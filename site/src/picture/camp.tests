@@ -34,11 +34,11 @@ test "tents stand until their domino falls, and then collapse as the campers run
   wave.advance(Load { index: index + 2, weight: 1 })
   for _ in 0..300 { wave.advance(none) }
 
-  expect ridge(Camp(wave, index)) > 2.0 and Camp(wave, index).flight == 0.0
+  expect ridge(Camp(wave, index)) > 2.0 and Camp(wave, index).meters_fled == 0.0
   wave.advance(Load { index, weight: 1 })
   while wave.pieces[index].pose.sunk == 0 { wave.advance(none) }
 
-  expect ridge(Camp(wave, index)) < 0.3 and Camp(wave, index).flight > 4.0
+  expect ridge(Camp(wave, index)) < 0.3 and Camp(wave, index).meters_fled > 4.0
 }
 
 fn ridge(camp: Camp) -> F64 { camp.tents()[0][2].corners[2].z }

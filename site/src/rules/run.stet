@@ -152,6 +152,9 @@ pub fn Run.has_begun(self) -> Bool { @wave.toppled.size > 0 }
 
 pub fn Run.feet(self) -> Point { @runner.feet(@wave) }
 
+// Where the runner is, or was when the run ended.
+pub fn Run.place(self) -> Point { @ending?.place else @feet() }
+
 // This is the count that's shown and saved.
 pub fn Run.toppled(self) -> Int {
   claim result == if @ending is some(ending) { ending.toppled } else { @wave.toppled.size }

@@ -63,6 +63,8 @@ pub fn Score.is_sound(self) -> Bool {
 
 pub fn tenths(ticks: Int) -> Int { ticks * 10 / ticks_per_second }
 
+pub fn seconds_text(count: Int) -> Text { "{count / 10}.{count % 10} s" }
+
 // The best of each figure, which needn't all come from one run.
 pub fn Score.best_with(self, other: Score) -> Score {
   // No figure gets worse, and each is one that a run really earned.

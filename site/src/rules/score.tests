@@ -21,3 +21,5 @@ expect Score { tenths: 5, water: 1, toppled: 9 }.best_with(Score {
   water: 2,
   toppled: 8,
 }) == Score { tenths: 5, water: 2, toppled: 9 }
+
+expect seconds_text(5) == "0.5 s" and seconds_text(1234) == "123.4 s"
