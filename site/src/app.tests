@@ -1,8 +1,8 @@
 // Whole runs, played on the page.
 import test_tabs { css, role, wait }
 import ./helpers {
-  Figures, card_buttons, figures, first_figures, has_card, hold, menu_stars, open_game,
-  run_with_rests, start_crossing,
+  Figures, card_buttons, figures, first_figures, has_card, hold, is_main_button, menu_stars,
+  open_game, run_with_rests, start_crossing,
 }
 import ./records { record, saved_text }
 import ./rules/score { Score }
@@ -33,7 +33,10 @@ test "a runner who stands still is swallowed" {
   hold(tab, "right", 200ms)
   wait(8s)
   expect tab.is_visible("Swallowed by the sand")
-  expect card_buttons(tab) == ["Run again", "Menu"]
+  expect card_buttons(tab) == ["Run again", "Menu"] and is_main_button(tab, "Run again")
+  expect tab.is_visible(
+    "Fallen dominoes sink. Keep up with the wave, and leap across if it stalls."
+  )
 
   // The wave rolls on behind the result, but the count has stopped.
   count = figures(tab).toppled
@@ -59,6 +62,7 @@ test "reaching the oasis shows the stars that were won, and leads to the next cr
   expect tab.count(role(:img, "Won")) == 2
     and tab.count(role(:img, "Missed")) == 2
     and tab.count(css(".flawless")) == 0
+  expect is_main_button(tab, "Next crossing")
   tab.click("Next crossing")
   expect tab.texts(css("h1")) == ["Broken Road"]
     and figures(tab) == Figures { ..first_figures, water: "0 of 5", camps: "2 of 2" }

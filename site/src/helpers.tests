@@ -67,6 +67,11 @@ pub fn has_card(tab: BrowserTab) -> Bool { tab.count(css("dialog")) > 0 }
 
 pub fn card_buttons(tab: BrowserTab) -> List<Text> { tab.texts(css("dialog button")) }
 
+// Whether this is the card's one highlighted button, and has the focus.
+pub fn is_main_button(tab: BrowserTab, label: Str) -> Bool {
+  tab.texts(css("dialog .primary")) == [label] and tab.is_focused(label)
+}
+
 // The line under each crossing's name in the menu, such as "Best 19.4 s".
 pub fn menu_captions(tab: BrowserTab) -> List<Text> { tab.texts(css(".crossing small")) }
 

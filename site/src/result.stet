@@ -14,13 +14,6 @@ table headline(fate: Fate) -> Str {
   :blown_away   => "Blown away"
 }
 
-table advice(fate: Fate) -> Str {
-  :arrived      => ""
-  :overbalanced => "Leaning out over a gap costs balance. Let go of → when the arc turns red."
-  :swallowed    => "Fallen dominoes sink. Keep up with the wave, and leap across if it stalls."
-  :blown_away   => "Hold ← to stall the wave until the dust devil has crossed, and then run."
-}
-
 fn spared_text() -> Text {
   "{game.run.camps_spared()} of {game.goals.camps} camps spared"
 }
@@ -34,11 +27,17 @@ pub view Result(fate: Fate) {
   >
     <p class="eyebrow">{game.level.title()}</p>
     <h2>{headline(fate)}</h2>
-    if Score.of(game.run) is some(earned) {
-      <Stars earned={earned}/>
-    } else {
-      <p>{advice(fate)}</p>
-      <p class="muted" id="spared">{spared_text()}</p>
+    match fate {
+      :arrived => if Score.of(game.run) is some(earned) { <Stars earned={earned}/> }
+      :overbalanced => <Loss>
+        "Leaning out over a gap costs balance. Let go of → when the arc turns red."
+      </Loss>
+      :swallowed => <Loss>
+        "Fallen dominoes sink. Keep up with the wave, and leap across if it stalls."
+      </Loss>
+      :blown_away => <Loss>
+        "Hold ← to stall the wave until the dust devil has crossed, and then run."
+      </Loss>
     }
     <p class="muted" id="tally">
       "{game.run.toppled()} of {game.desert.course.dominoes.size} dominoes toppled"
@@ -49,19 +48,31 @@ pub view Result(fate: Fate) {
         if best.is_flawless { ", Flawless" }
       </p>
     }
-    <footer>
-      if fate == :arrived and game.level.next() is some(next) {
-        <button class="primary" autofocus on.click={game.start(next)}>"Next crossing"</button>
-        <button on.click={game.restart()}>"Run again"</button>
-      } else if game.journey.can_go_back() {
-        <button class="primary" autofocus on.click={game.go_back()}>"From the waypoint"</button>
-        <button on.click={game.restart()}>"Run again"</button>
-      } else {
-        <button class="primary" autofocus on.click={game.restart()}>"Run again"</button>
-      }
-      <button on.click={game.show_menu()}>"Menu"</button>
-    </footer>
+    <Choices fate={fate}/>
   </dialog.AlertDialog>
+}
+
+view Loss(children: view()) {
+  <p>children()</p>
+  <p class="muted" id="spared">{spared_text()}</p>
+}
+
+// The first button is the main one, and has the focus.
+view Choices(fate: Fate) {
+  live next = if fate == :arrived { game.level.next() } else { none }
+  live is_again_first = @next is none and not game.journey.can_go_back()
+
+  <footer>
+    if @next is some(next) {
+      <button class="primary" autofocus on.click={game.start(next)}>"Next crossing"</button>
+    } else if game.journey.can_go_back() {
+      <button class="primary" autofocus on.click={game.go_back()}>"From the waypoint"</button>
+    }
+    <button class.primary={@is_again_first} autofocus={@is_again_first} on.click={game.restart()}>
+      "Run again"
+    </button>
+    <button on.click={game.show_menu()}>"Menu"</button>
+  </footer>
 }
 
 view Stars(earned: Score) {

@@ -1,8 +1,8 @@
 // Going back to a waypoint, on the page.
 import test_tabs { BrowserTab, TestColor, becomes_true, css, role, wait }
 import ./helpers {
-  Figures, card_buttons, figures, hold, is_lit, is_paused, menu_stars, run_with_rests, shown_hint,
-  start_crossing,
+  Figures, card_buttons, figures, hold, is_lit, is_main_button, is_paused, menu_stars,
+  run_with_rests, shown_hint, start_crossing,
 }
 import ./rules/runner { Controls }
 import ./rules/score { seconds_text, tenths }
@@ -61,7 +61,7 @@ test "going back puts everything as it was at the waypoint, and it waits there f
 
   twin.let_go(tab)
   expect card_buttons(tab) == ["From the waypoint", "Run again", "Menu"]
-  expect tab.is_focused("From the waypoint")
+  expect is_main_button(tab, "From the waypoint")
   tab.press("enter")
   twin.go_back()
   wait(100ms)
@@ -154,7 +154,7 @@ test "Escape does nothing while the result offers to go back" {
     expect card_buttons(tab) == ["From the waypoint", "Run again", "Menu"]
   }
 
-  expect tab.is_focused("From the waypoint")
+  expect is_main_button(tab, "From the waypoint")
   tab.click("From the waypoint")
   expect tab.is_visible("Hold → to go on.") and flags(tab) == 1
 }
@@ -221,6 +221,9 @@ test "a devil is where it was, however long the player waits at the waypoint" {
     hold(tab, "left", 2800ms)
     run_with_rests(tab)
     expect tab.is_visible("Blown away")
+    expect tab.is_visible(
+      "Hold ← to stall the wave until the dust devil has crossed, and then run."
+    )
     times.push(figures(tab).clock)
   }
 
