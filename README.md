@@ -1,6 +1,6 @@
 # Riding the Domino Wave
 
-This is a game in a web page, drawn on a 2D canvas. You run along the tops of giant dominoes as they fall across a desert, on the way to an oasis. Standing dominoes are too far apart to cross, and fallen ones sink into the sand, so you have to stay on the wave between them. Your weight hurries it, stalls it or steers it.
+This is a game in a web page, drawn on a 2D canvas. You run along the tops of giant dominoes as they fall across a desert, on the way to an oasis. Standing dominoes are too far apart to cross, and fallen ones sink, so you ride the wave between them. Your weight hurries it, stalls it or steers it.
 
 ## Start the game
 
@@ -15,7 +15,7 @@ A crossing has four stars: for arriving, for collecting all the water, for makin
 1. Choose **First Light** on the menu.
 2. Hold ↑, and keep it down all the way. At the fork, it steers the wave into the far branch, which has the water and no camp.
 3. Hold → to tip the first domino and run with the wave. Keep to the crest, since water can be reached only while its domino is nearly upright.
-4. Let go of → for a moment whenever the arc over your head turns red. Running for 1.5 s and resting for 0.2 s, by turns, works well.
+4. Let go of → for a moment whenever the arc over your head turns red. Try running for 1.5 s and resting for 0.2 s, by turns.
 
 At that pace the result is "3 of 3 water", "19.0 s, par 21", "1 of 1 camps spared" and "Flawless". If you have Chromium, this plays the same run and prints that result.
 
@@ -78,14 +78,14 @@ These rules are proved for every course, however you play. They're about the gam
 
 Nothing else is proved. Tests check the following.
 
-- **The wave.** Fallen dominoes sink. A domino doesn't pass through the one it leans on, until they sink. Only the domino under the runner feels their weight, which acts by the formula and changes the wave's pace by enough to matter. Steering a fork topples the branch you chose. The wave reaches the oasis, though the proof passes it on just one domino at a time.
+- **The wave.** Fallen dominoes sink, and until then none passes through the one it leans on. Only the domino under the runner feels their weight, which acts by the formula and changes the wave's pace by enough to matter. Steering a fork topples the branch you chose. The wave reaches the oasis, though the proof passes it on just one domino at a time.
 - **The geometry.** In the proofs, "touches" and "within a stride" mean what the formulas in contact.stet say. Tests hold those to within 30 mm of rectangles drawn with real sines, for generated heights, gaps, tilts and depths, and for each step and push of erratic play. A leap is measured from the runner's feet to a domino's top back edge, and tests check that those points are where they're drawn.
 - **The runner.** Lost balance or a dust devil ends a run, and flattening a camp doesn't. A stalled wave can be escaped by a leap, and a press just before touchdown is remembered.
 - **The hints.** Tests cover their order, the other hints, and which dominoes are dead ends. The fork's hint names the key that spares its camp, and "Too late" comes only when the camp is going to fall. The warning about a new wave is given, and such a wave does flatten the camp.
 - **Scores and records.** Tests cover how long par is, which stars a lesser run wins, and the reading of old and damaged records.
 - **The deserts.** A desert comes out as its settings ask. Its rows vary, fork around rocks and meet again at a wide domino, and each fork is on the route and has its camp. A seed gives the desert that it always has: the six crossings and 500 or so wild deserts are compared with fixed fingerprints, and one run of each crossing with a fixed time.
 - **Crossing them.** A program crosses a few dozen deserts with a player's controls, dust devils and all, and runs each of the six crossings flawlessly while deciding five times a second. It isn't perfect: toppling both branches, it brakes too late for a devil in about one wild desert in 300.
-- **The page.** Your keys and pads reach the run, and the page shows and saves what the rules say. Tests cover the map, pauses, held keys, a second finger, addresses, the offer to go back and the wait after it, and that each way of starting again makes a fresh start. A script checks the contrast of the page's words in screenshots, including the warning that a save has failed.
+- **The page.** Your keys and pads reach the run, and the page shows and saves what the rules say. Tests cover the map, addresses, pauses, held keys, a second finger, going back and starting afresh. A script checks the contrast of the page's words in screenshots, including the warning that a save has failed.
 - **The picture and the sound.** Dominoes are drawn where the rules have them, and never inside one that's standing, however a fork is steered. A camp is on a phone's screen from two dominoes before its fork, and its banner is purple at every hour. The ring has the right color and shows through rock, and a devil's track is dark, with pale sides that show at night. The right sounds are called for.
 
 The rest of the picture was checked only by eye, and nobody has listened to the sound. Stet's pages are experimental, and this one has been tried only in Chromium. Nobody has tried a real phone.
@@ -96,33 +96,33 @@ The rest of the picture was checked only by eye, and nobody has listened to the 
 
 - The keys for moving, which run, hang back and steer, go by their places, and of two opposite ones the later wins. With Ctrl, Alt or Meta held, a key is left to the browser.
 - P, R and M go by the Latin letter, so a layout without those letters doesn't have them. During a run or a pause they give way to a key for moving, as R does on Colemak, where it's in the place of S. They do nothing on the menu, and act once if they're held.
-- A key for moving that's down as a pause ends acts at once, whether it went down before the pause or during it. Space during a pause never leaps, and a pause lets go of the pads.
+- A key for moving that's down as a pause ends acts at once, whether it went down before or during the pause. Space during a pause never leaps, and a pause lets go of the pads.
 - Leaving the window pauses too. After that, or after going back to a waypoint, a key that was already down has to be pressed again. After a fresh start, it acts with its next repeat.
 - Escape on a result opens the menu, but does nothing while the result offers to go back.
-- Pause and Mute act once for each tap, whatever other fingers are doing. A card's buttons take only a finger that's alone, so a thumb that's still trying to leap can't press one.
+- Pause and Mute act once for each tap, whatever other fingers are doing. A card's buttons take only a lone finger, so a thumb that's still trying to leap can't press one.
 - Below ten frames a second, the game slows down and doesn't jump ahead.
 
 ### Forks and camps
 
 - A fork that's left alone topples both branches, and you follow the side that you last leaned to, or else the near one. The wave can also be steered into a broken branch, and end there.
-- You steer only while you stand on the fork, and only until it leans 22 degrees, so you have to keep up with the crest. From then on, if it's set to topple the camp's branch, the hint is "Too late to steer clear." until the camp is flattened. Every other hint comes before that one.
-- Every fork has one camp, in the path of the second domino of one branch. The ring is purple while it's on a standing camp's domino. The map shows as flattened only the camps that count. Camps change nothing else about a desert, or about how it falls.
+- You steer only while you stand on the fork, and only until it leans 22 degrees, so you have to keep up with the crest. From then on, if it's set to topple the camp's branch, the hint is "Too late to steer clear." until the camp is flattened.
+- Every fork has one camp, in the path of the second domino of one branch. The ring is purple on that domino while it stands. The map shows a camp as flattened only if it counts. Camps change nothing else about a desert, or about how it falls.
 - In the six crossings, and in wild deserts with an odd seed, the first fork's camp is on the branch without water. With an even seed it's on the branch with water. From there the forks alternate.
-- If sparing a camp takes you away from the water, leap across past the camp, and start a new wave. The hint to leap for the water comes when no other applies but "Too late".
+- If sparing a camp takes you away from the water, leap across past the camp, and start a new wave. The hint to leap for the water gives way to every other but "Too late", which comes last.
 
 ### Leaps and strides
 
-- A runner who topples both branches and dawdles on the broken one can find that the other has sunk, and the hint says that it's out of reach. That's true only of that instant, and a ring can still come as the dominoes move.
+- If you topple both branches and dawdle on the broken one, the other can sink, and the hint says that it's out of reach. A ring can still come as the dominoes move.
 - A leap that's asked for in mid-step goes to where the ring is at take-off, which may not be where it was at the press.
 - A leap has no limit across the row, so it crosses up to 15 m, whatever rock is between. Beside a break, a leap over and a leap back get past one standing gap without tipping anything, which is slower than running.
 - A stride is 1.1 m, measured in the side view, between the dominoes and not between footprints. The runner's feet can go nearly 5 m along the row to reach one that's falling, and 3.3 m across at a fork. A step onto a sunken domino can end in quicksand.
-- The formulas for contact allow for both dominoes' heights, and for a neighbor that has sunk away, but differ from real geometry in two more ways. A domino that sinks first goes down through its neighbor, and counts as level with it. And if the next domino leans further than the one behind, only the top edge of the one behind can meet it, so the two can overlap at the foot.
+- The formulas for contact allow for both dominoes' heights and for a neighbor that has sunk away, but take two shortcuts. A domino that sinks first goes down through its neighbor, and counts as level with it. And if the next domino leans further than the one behind, only the top edge of the one behind can meet it, so the two can overlap at the foot.
 - The proofs about contact say nothing of lengths near 10^15 mm, where the arithmetic would overflow.
 
 ### Going back
 
 - Each waypoint replaces the one before, and the map flags the latest. A runner who's lost just as they touch down on one hasn't reached it.
-- "From the waypoint" goes back to its moment even if that was a bad one, which may be too late to reach the oasis from. The run then waits until you press a key or pad for moving or leaping.
+- "From the waypoint" goes back even to a moment that's too late to reach the oasis from. The run then waits for a key or pad for moving or leaping.
 - Arriving after going back wins the stars for the figures at the oasis, and they go into the record.
 - "Run again", "Start again", R, the menu and a reload all make a fresh start, which forgets the waypoint.
 
@@ -146,6 +146,6 @@ The code is in site/src.
 
 A file's tests are beside it, under the same name. app.tests plays whole runs, and waypoint.tests goes back to waypoints. The page's tests press and read it through helpers.tests, twin.tests plays along to tell them what to press, and rules/samples.tests has small courses to share.
 
-Some things look like copies of the code, but check it, so keep them apart from it. Those are the spec functions, the real geometry in rules/outline.tests, the model of the keys in pause.tests, and the limits that claims and tests spell out.
+The spec functions, the real geometry in rules/outline.tests, the model of the keys in pause.tests, and the limits that claims and tests spell out all check the code, so keep them apart from it.
 
-The page uses Stet's look, icons, dialogs and shortcuts. It leaves widgets/shortcuts out of the running keys, because that hears presses and these are held. It leaves widgets/toasts out of the hints, because a hint has to go the moment that it stops being true, and extra/gestures out of the pads, because nothing is dragged or pinched.
+The page uses Stet's look, icons, dialogs and shortcuts. It leaves widgets/shortcuts out of the keys that are held, since that hears only presses. It leaves widgets/toasts out of the hints, which have to go as soon as they stop being true, and extra/gestures out of the pads, since nothing is dragged or pinched.
